@@ -1,0 +1,37 @@
+// Lemmas about basic rhythms.
+
+part of evenbeats
+
+// Each step adds `hits` to the phase, which wraps exactly when that step is a hit.
+proof fn phase_advances(rhythm: Rhythm, step: Int) {
+  claim rhythm.phase_at(step)
+    == rhythm.phase_at(step - 1) + rhythm.hits - if rhythm.sounds(step) { rhythm.steps } else { 0 }
+
+  before = (step - 1 - rhythm.rotation) * rhythm.hits
+  step_splits(before, rhythm.steps)
+  cycles = before.floor_div(rhythm.steps)
+  gained = rhythm.phase_at(step - 1) + rhythm.hits
+  if gained < rhythm.steps {
+    position_is((step - rhythm.rotation) * rhythm.hits, rhythm.steps, cycles, gained)
+  } else {
+    position_is(
+      (step - rhythm.rotation) * rhythm.hits,
+      rhythm.steps,
+      cycles + 1,
+      gained - rhythm.steps,
+    )
+  }
+}
+
+// A stretch is less than one hit from its exact share, and the phases at its ends say how far.
+proof fn stretch_has_its_share(rhythm: Rhythm, start: Int, length: Int) {
+  require length >= 0
+  decreases length
+  claim rhythm.hits_in(start, length) * rhythm.steps
+    == length * rhythm.hits + rhythm.phase_at(start - 1) - rhythm.phase_at(start + length - 1)
+
+  if length > 0 {
+    stretch_has_its_share(rhythm, start, length - 1)
+    phase_advances(rhythm, start + length - 1)
+  }
+}

@@ -1,0 +1,60 @@
+// Basic rhythms, which are worked out from their counts.
+
+part of evenbeats
+
+// A basic, or Euclidean, rhythm. It stores only its counts, so its cycle can be of any length.
+pub type Rhythm { pub readonly hits: Int, pub readonly steps: Int, pub readonly rotation: Int }
+  where 0 <= hits <= steps and 0 <= rotation < steps
+
+// Spreads `hits` over a cycle of `steps`. If there are any, one of them is on step `rotation`.
+pub fn Rhythm.new(hits: Int, steps: Int, rotation: Int = 0) -> Rhythm fails Problem {
+  claim succeeds == (steps >= 1 and 0 <= hits <= steps)
+  claim if succeeds {
+    result.hits == hits and result.steps == steps and result.rotation == rotation.floor_mod(steps)
+  }
+
+  if steps < 1 { fail :no_steps }
+  check_fit(hits, steps)
+  Rhythm { hits, steps, rotation: rotation.floor_mod(steps) }
+}
+
+pub fn Rhythm.is_hit(self, step: Int) -> Bool {
+  claim result == @sounds(step)
+  claim never panics
+
+  @phase(step) < @hits
+}
+
+// Think of a counter that gains `hits` on each step and wraps at `steps`. A step is a hit if the
+// counter has just wrapped. This returns the counter, and its product needs 128 bits.
+fn Rhythm.phase(self, step: Int) -> Int {
+  claim result == @phase_at(step)
+
+  Int(((i128(step) - @rotation) * @hits).floor_mod(@steps))
+}
+
+spec fn Rhythm.phase_at(self, step: Int) -> Int { ((step - @rotation) * @hits).floor_mod(@steps) }
+
+// What `is_hit` answers, for a step of any size.
+pub spec fn Rhythm.sounds(self, step: Int) -> Bool { @phase_at(step) < @hits }
+
+// The number of hits in the stretch of `length` steps that begins at `start`.
+pub spec fn Rhythm.hits_in(self, start: Int, length: Int) -> Int {
+  range_list(start, start + length).count(step => @sounds(step))
+}
+
+// A cycle holds exactly the requested number of hits, wherever it's taken to start.
+pub proof fn cycle_has_its_hits(rhythm: Rhythm, start: Int) {
+  claim rhythm.hits_in(start, rhythm.steps) == rhythm.hits
+
+  stretch_has_its_share(rhythm, start, rhythm.steps)
+}
+
+// Any two equally long stretches differ by at most one hit.
+pub proof fn stretches_are_even(rhythm: Rhythm, first: Int, second: Int, length: Int) {
+  require length >= 0
+  claim -1 <= rhythm.hits_in(first, length) - rhythm.hits_in(second, length) <= 1
+
+  stretch_has_its_share(rhythm, first, length)
+  stretch_has_its_share(rhythm, second, length)
+}

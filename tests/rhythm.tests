@@ -1,0 +1,48 @@
+import evenbeats { Overfill, Rhythm }
+
+fn drawn(rhythm: Rhythm) -> Text {
+  var text = ""
+  for step in 0..rhythm.steps {
+    text.push(if rhythm.is_hit(step) { 'x' } else { '.' })
+  }
+
+  text
+}
+
+expect drawn(Rhythm(3, 8)) == "x..x..x."
+expect drawn(Rhythm(5, 13)) == "x..x..x.x..x."
+expect drawn(Rhythm(0, 4)) == "...."
+expect drawn(Rhythm(4, 4)) == "xxxx"
+
+test "a rotation moves the hits later, and wraps" {
+  expect drawn(Rhythm(1, 4, 1)) == ".x.."
+  expect drawn(Rhythm(5, 8, 6)) == "x.xx.xx."
+  expect Rhythm(3, 8, each(-7, 9, Int.min_value() + 1)) == Rhythm(3, 8, 1)
+}
+
+test "impossible counts are refused" {
+  expect Rhythm(0, each(0, -1)) fails :no_steps
+  expect Rhythm(9, 8) fails :does_not_fit(Overfill { hits: 9, room: 8 })
+  expect Rhythm(-1, 8) fails :does_not_fit(Overfill { hits: -1, room: 8 })
+}
+
+test "each hit is on its exact time, or the first step after it" {
+  for steps in 1..=40 {
+    for hits in 0..=steps {
+      rhythm = Rhythm(hits, steps)
+      expected = List.filled_by(hits, hit => (hit * steps).ceil_div(hits))
+      for step in -steps..2 * steps {
+        expect rhythm.is_hit(step) == expected.has(step.floor_mod(steps))
+      }
+    }
+  }
+}
+
+test "the longest cycle has its one rest in the right place" {
+  longest = Int.max_value()
+  rhythm = Rhythm(longest - 1, longest)
+
+  // Like 3 in 4, which is x.xx, it rests on step 1.
+  expect not rhythm.is_hit(each(1, 1 - longest))
+  expect rhythm.is_hit(each(0, 2, longest - 1, longest, Int.min_value()))
+}
