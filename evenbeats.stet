@@ -8,7 +8,7 @@ pub module
 part rhythm, proofs/cycles, proofs/rhythm
 
 // Why a request was refused.
-pub type Problem = no_steps | does_not_fit(Overfill)
+pub type Problem = no_steps | does_not_fit(Overfill) | past_last_step
 
 // A number of hits that's negative, or more than the steps that were open to them.
 pub data Overfill { hits: Int, room: Int }
@@ -18,10 +18,15 @@ Problem is Shown {
     match self {
       :no_steps => "a cycle needs at least one step"
       :does_not_fit(asked) => "expected 0 to {asked.room} hits, but got {asked.hits}"
+      :past_last_step => "the next hit is after the last step that an Int can hold"
     }
   }
 }
 
 fn check_fit(hits: Int, room: Int) fails Problem {
   if hits < 0 or hits > room { fail :does_not_fit(Overfill { hits, room }) }
+}
+
+fn step_after(from: Int, wait: Int) -> Int fails Problem {
+  from.checked_add(wait) else fail :past_last_step
 }

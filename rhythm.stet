@@ -25,6 +25,27 @@ pub fn Rhythm.is_hit(self, step: Int) -> Bool {
   @phase(step) < @hits
 }
 
+// Returns the first hit on or after step `from`, in constant time, or none if there are no hits.
+// It fails only if that step is too large for an Int.
+pub fn Rhythm.next_hit(self, from: Int) -> Int? fails Problem {
+  claim if succeeds { (result is none) == (@hits == 0) }
+  claim if succeeds and result is some(hit) {
+    hit >= from and @sounds(hit) and every step in from..hit { not @sounds(step) }
+  }
+
+  claim if fails {
+    @hits > 0 and every step in from..=Int.max_value() { not @sounds(step) }
+  }
+
+  claim never panics
+
+  if @hits == 0 { return none }
+  phase = @phase(from)
+  wait = if phase < @hits { 0 } else { (@steps - phase).ceil_div(@hits) }
+  proof waits_for_the_wrap(self, from, wait)
+  step_after(from, wait)
+}
+
 // Think of a counter that gains `hits` on each step and wraps at `steps`. A step is a hit if the
 // counter has just wrapped. This returns the counter, and its product needs 128 bits.
 fn Rhythm.phase(self, step: Int) -> Int {

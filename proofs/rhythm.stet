@@ -35,3 +35,36 @@ proof fn stretch_has_its_share(rhythm: Rhythm, start: Int, length: Int) {
     phase_advances(rhythm, start + length - 1)
   }
 }
+
+// After a rest, the phase climbs steadily until it wraps.
+proof fn phase_climbs(rhythm: Rhythm, from: Int, wait: Int) {
+  require wait >= 0, rhythm.phase_at(from) + wait * rhythm.hits < rhythm.steps
+  decreases wait
+  claim rhythm.phase_at(from + wait) == rhythm.phase_at(from) + wait * rhythm.hits
+
+  if wait > 0 {
+    phase_climbs(rhythm, from, wait - 1)
+    phase_advances(rhythm, from + wait)
+  }
+}
+
+proof fn waits_for_the_wrap(rhythm: Rhythm, from: Int, wait: Int) {
+  require rhythm.hits > 0
+  require if rhythm.sounds(from) {
+    wait == 0
+  } else {
+    (wait - 1) * rhythm.hits < rhythm.steps - rhythm.phase_at(from) <= wait * rhythm.hits
+  }
+
+  claim wait >= 0 and rhythm.sounds(from + wait)
+  claim every step in from..from + wait { not rhythm.sounds(step) }
+
+  if not rhythm.sounds(from) {
+    phase_climbs(rhythm, from, wait - 1)
+    phase_advances(rhythm, from + wait)
+    prove every step in from..from + wait { not rhythm.sounds(step) } by {
+      scaling_keeps_order(step - from, wait - 1, rhythm.hits)
+      phase_climbs(rhythm, from, step - from)
+    }
+  }
+}

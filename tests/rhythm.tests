@@ -46,3 +46,27 @@ test "the longest cycle has its one rest in the right place" {
   expect not rhythm.is_hit(each(1, 1 - longest))
   expect rhythm.is_hit(each(0, 2, longest - 1, longest, Int.min_value()))
 }
+
+test "the next hit is the first that a walk would meet" {
+  for steps in 1..=16 {
+    for hits in 1..=steps {
+      rhythm = Rhythm(hits, steps, 3)
+      for from in -steps..=steps {
+        var step = from
+        while not rhythm.is_hit(step) { step += 1 }
+        expect rhythm.next_hit(from) == step
+      }
+    }
+  }
+}
+
+test "the next hit is found from a distant step" {
+  expect Rhythm(3, 8).next_hit(8_000_000_000_000_000_001) == 8_000_000_000_000_000_003
+  expect Rhythm(3, 8).next_hit(Int.min_value() + 1) == Int.min_value() + 3
+  expect Rhythm(1, Int.max_value()).next_hit(1) == Int.max_value()
+}
+
+test "silence has no next hit, and one that an Int can't hold is refused" {
+  expect Rhythm(0, 8).next_hit(each(0, Int.max_value())) is none
+  expect Rhythm(3, 8).next_hit(Int.max_value()) fails :past_last_step
+}
