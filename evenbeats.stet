@@ -5,10 +5,15 @@
 
 pub module
 
-part rhythm, proofs/cycles, proofs/rhythm
+part rhythm, pattern
+part proofs/cycles, proofs/rhythm, proofs/pattern
 
 // Why a request was refused.
-pub type Problem = no_steps | does_not_fit(Overfill) | past_last_step
+pub type Problem =
+  | no_steps
+  | does_not_fit(Overfill)
+  | unknown_symbol(Int)  // This holds the step that it's on.
+  | past_last_step
 
 // A number of hits that's negative, or more than the steps that were open to them.
 pub data Overfill { hits: Int, room: Int }
@@ -18,6 +23,7 @@ Problem is Shown {
     match self {
       :no_steps => "a cycle needs at least one step"
       :does_not_fit(asked) => "expected 0 to {asked.room} hits, but got {asked.hits}"
+      :unknown_symbol(step) => "step {step} is neither a hit (x) nor a rest (.)"
       :past_last_step => "the next hit is after the last step that an Int can hold"
     }
   }

@@ -68,3 +68,16 @@ proof fn waits_for_the_wrap(rhythm: Rhythm, from: Int, wait: Int) {
     }
   }
 }
+
+proof fn rhythm_repeats(rhythm: Rhythm, step: Int, cycles: Int) {
+  claim rhythm.phase_at(step + cycles * rhythm.steps) == rhythm.phase_at(step)
+
+  gained = (step - rhythm.rotation) * rhythm.hits
+  step_splits(gained, rhythm.steps)
+  position_is(
+    (step + cycles * rhythm.steps - rhythm.rotation) * rhythm.hits,
+    rhythm.steps,
+    gained.floor_div(rhythm.steps) + cycles * rhythm.hits,
+    rhythm.phase_at(step),
+  )
+}

@@ -1,13 +1,6 @@
 import evenbeats { Overfill, Rhythm }
 
-fn drawn(rhythm: Rhythm) -> Text {
-  var text = ""
-  for step in 0..rhythm.steps {
-    text.push(if rhythm.is_hit(step) { 'x' } else { '.' })
-  }
-
-  text
-}
+fn drawn(rhythm: Rhythm) -> Text { "{rhythm.pattern()}" }
 
 expect drawn(Rhythm(3, 8)) == "x..x..x."
 expect drawn(Rhythm(5, 13)) == "x..x..x.x..x."

@@ -1,0 +1,65 @@
+// Patterns, which have a cell for each step and so can hold any cycle, even or not.
+
+part of evenbeats
+
+// One cycle of hits and rests. A cell is true if its step is a hit.
+pub type Pattern { pub readonly cells: List<Bool> } where cells.size >= 1
+
+pub fn Pattern.new(take cells: List<Bool>) -> Pattern fails Problem {
+  if cells.is_empty() { fail :no_steps }
+  Pattern { cells }
+}
+
+// Reads a pattern such as "x..x..x.". A hit is x, X or 1, and a rest is a dot, a dash or 0.
+pub fn Pattern.parse(text: Str) -> Pattern fails Problem {
+  var cells = List<Bool>()
+  for symbol in text.chars {
+    match symbol {
+      'x' | 'X' | '1' => cells.push(true)
+      '.' | '-' | '0' => cells.push(false)
+      // This includes a space, which some people write for a rest and others between bars.
+      else => fail :unknown_symbol(cells.size)
+    }
+  }
+
+  Pattern(cells)
+}
+
+Pattern is Shown {
+  fn text(self) -> Text {
+    var text = ""
+    for cell in @cells {
+      text.push(if cell { 'x' } else { '.' })
+    }
+
+    text
+  }
+}
+
+// Writes out one cycle of the rhythm, which takes a byte of memory for each step.
+pub fn Rhythm.pattern(self) -> Pattern {
+  claim result.steps() == @steps and result.hits() == @hits
+  claim every step: Int { result.sounds(step) == @sounds(step) }
+
+  pattern = Pattern { cells: List.filled_by(@steps, step => @is_hit(step)) }
+  proof written_out(self, pattern)
+  pattern
+}
+
+pub fn Pattern.steps(self) -> Size { @cells.size }
+
+pub fn Pattern.hits(self) -> Size { @cells.count(cell => cell) }
+
+pub fn Pattern.is_hit(self, step: Int) -> Bool {
+  claim result == @sounds(step)
+
+  @cells[step.floor_mod(@steps())]
+}
+
+// What `is_hit` answers, for a step of any size.
+pub spec fn Pattern.sounds(self, step: Int) -> Bool { @cells[step.floor_mod(@cells.size)] }
+
+// The number of hits in the stretch of `length` steps that begins at `start`.
+pub spec fn Pattern.hits_in(self, start: Int, length: Int) -> Int {
+  range_list(start, start + length).count(step => @sounds(step))
+}
