@@ -56,6 +56,51 @@ pub fn Pattern.is_hit(self, step: Int) -> Bool {
   @cells[step.floor_mod(@steps())]
 }
 
+// Returns the first hit on or after step `from`, or none if there are no hits. It looks at one
+// cycle at most, and fails only if that step is too large for an Int.
+pub fn Pattern.next_hit(self, from: Int) -> Int? fails Problem {
+  claim if succeeds { (result is none) == (@hits() == 0) }
+  claim if succeeds and result is some(hit) {
+    hit >= from and @sounds(hit) and every step in from..hit { not @sounds(step) }
+  }
+
+  claim if fails {
+    @hits() > 0 and every step in from..=Int.max_value() { not @sounds(step) }
+  }
+
+  claim never panics
+
+  position = from.floor_mod(@steps())
+  for wait in 0..@steps() {
+    invariant every step in from..from + wait { not @sounds(step) }
+
+    proof position_moves(from, wait, @cells.size)
+    if @is_hit(position + wait) { return step_after(from, wait) }
+  }
+
+  proof any_cycle_has_the_hits(self, from)
+  none
+}
+
+// Moves every hit `rotation` steps later, or earlier if that's negative.
+pub fn Pattern.rotated(self, rotation: Int) -> Pattern {
+  claim result.steps() == @steps() and result.hits() == @hits()
+  claim result.is_rotation_of(self, rotation)
+
+  split = @steps() - rotation.floor_mod(@steps())
+  rotated = Pattern { cells: @cells[split..] + @cells[..split] }
+  prove every at in 0..@cells.size { rotated.cells[at] == @sounds(at - rotation) } by {
+    rotated_position(at, rotation, @cells.size)
+  }
+
+  rotated
+}
+
+pub spec fn Pattern.is_rotation_of(self, original: Pattern, rotation: Int) -> Bool {
+  @cells.size == original.cells.size
+    and every at in 0..@cells.size { @cells[at] == original.sounds(at - rotation) }
+}
+
 // What `is_hit` answers, for a step of any size.
 pub spec fn Pattern.sounds(self, step: Int) -> Bool { @cells[step.floor_mod(@cells.size)] }
 

@@ -39,3 +39,35 @@ proof fn written_out(rhythm: Rhythm, pattern: Pattern) {
   cycle_has_its_hits(rhythm, 0)
   count_same(range_list(0, rhythm.steps), step => pattern.sounds(step), step => rhythm.sounds(step))
 }
+
+proof fn stretches_join(pattern: Pattern, start: Int, first: Int, second: Int) {
+  require first >= 0, second >= 0
+  claim pattern.hits_in(start, first + second)
+    == pattern.hits_in(start, first) + pattern.hits_in(start + first, second)
+
+  range_list_join(start, start + first, start + first + second)
+}
+
+// Sliding a whole cycle along by one step drops a cell and picks the same one up again.
+proof fn cycle_slides(pattern: Pattern, start: Int) {
+  claim pattern.hits_in(start + 1, pattern.cells.size) == pattern.hits_in(start, pattern.cells.size)
+
+  stretches_join(pattern, start, 1, pattern.cells.size)
+  stretches_join(pattern, start, pattern.cells.size, 1)
+  position_repeats(start, 1, pattern.cells.size)
+}
+
+proof fn any_cycle_has_the_hits(pattern: Pattern, start: Int) {
+  decreases max(start, -start)
+  claim pattern.hits_in(start, pattern.cells.size) == pattern.hits()
+
+  if start == 0 {
+    first_cycle_is_the_cells(pattern, pattern.cells.size)
+  } else if start > 0 {
+    any_cycle_has_the_hits(pattern, start - 1)
+    cycle_slides(pattern, start - 1)
+  } else {
+    any_cycle_has_the_hits(pattern, start + 1)
+    cycle_slides(pattern, start)
+  }
+}
