@@ -5,7 +5,7 @@
 
 pub module
 
-part rhythm, pattern
+part rhythm, pattern, accents
 part proofs/cycles, proofs/rhythm, proofs/pattern
 
 // Why a request was refused.

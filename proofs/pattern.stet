@@ -71,3 +71,11 @@ proof fn any_cycle_has_the_hits(pattern: Pattern, start: Int) {
     cycle_slides(pattern, start)
   }
 }
+
+proof fn counts_agree<A: Exact, B: Exact>(xs: [A], ys: [B], f: fn(A) -> Bool, g: fn(B) -> Bool) {
+  require xs.size == ys.size, every at in 0..xs.size { f(xs[at]) == g(ys[at]) }
+  decreases xs.size
+  claim xs.count(f) == ys.count(g)
+
+  if xs.size > 0 { counts_agree(xs[..xs.size - 1], ys[..xs.size - 1], f, g) }
+}
