@@ -5,7 +5,7 @@
 
 pub module
 
-part rhythm, pattern, accents
+part rhythm, pattern, accents, interlock
 part proofs/cycles, proofs/rhythm, proofs/pattern
 
 // Why a request was refused.
@@ -13,6 +13,7 @@ pub type Problem =
   | no_steps
   | does_not_fit(Overfill)
   | unknown_symbol(Int)  // This holds the step that it's on.
+  | different_lengths
   | past_last_step
 
 // A number of hits that's negative, or more than the steps that were open to them.
@@ -24,6 +25,7 @@ Problem is Shown {
       :no_steps => "a cycle needs at least one step"
       :does_not_fit(asked) => "expected 0 to {asked.room} hits, but got {asked.hits}"
       :unknown_symbol(step) => "step {step} is neither a hit (x) nor a rest (.)"
+      :different_lengths => "only patterns of the same length can be merged"
       :past_last_step => "the next hit is after the last step that an Int can hold"
     }
   }

@@ -79,3 +79,15 @@ proof fn counts_agree<A: Exact, B: Exact>(xs: [A], ys: [B], f: fn(A) -> Bool, g:
 
   if xs.size > 0 { counts_agree(xs[..xs.size - 1], ys[..xs.size - 1], f, g) }
 }
+
+proof fn separate_hits_add(a: [Bool], b: [Bool], either: [Bool]) {
+  require a.size == b.size == either.size, every at in 0..a.size { either[at] == (a[at] or b[at]) }
+  decreases a.size
+  claim if every at in 0..a.size { not (a[at] and b[at]) } {
+    either.count(cell => cell) == a.count(cell => cell) + b.count(cell => cell)
+  }
+
+  if a.size > 0 {
+    separate_hits_add(a[..a.size - 1], b[..a.size - 1], either[..a.size - 1])
+  }
+}
