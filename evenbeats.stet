@@ -5,8 +5,8 @@
 
 pub module
 
-part rhythm, pattern, accents, interlock
-part proofs/cycles, proofs/rhythm, proofs/pattern
+part rhythm, pattern, accents, interlock, clashes
+part proofs/cycles, proofs/rhythm, proofs/pattern, proofs/multiples, proofs/clashes
 
 // Why a request was refused.
 pub type Problem =
@@ -15,6 +15,8 @@ pub type Problem =
   | unknown_symbol(Int)  // This holds the step that it's on.
   | different_lengths
   | past_last_step
+  | cycle_too_long
+  | too_many_clashes
 
 // A number of hits that's negative, or more than the steps that were open to them.
 pub data Overfill { hits: Int, room: Int }
@@ -27,6 +29,8 @@ Problem is Shown {
       :unknown_symbol(step) => "step {step} is neither a hit (x) nor a rest (.)"
       :different_lengths => "only patterns of the same length can be merged"
       :past_last_step => "the next hit is after the last step that an Int can hold"
+      :cycle_too_long => "these voices take more steps to line up than an Int can hold"
+      :too_many_clashes => "these voices have more clashes than an Int can hold"
     }
   }
 }

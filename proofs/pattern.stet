@@ -91,3 +91,11 @@ proof fn separate_hits_add(a: [Bool], b: [Bool], either: [Bool]) {
     separate_hits_add(a[..a.size - 1], b[..a.size - 1], either[..a.size - 1])
   }
 }
+
+proof fn unrotated(pattern: Pattern) {
+  claim pattern.is_rotation_of(pattern, 0)
+
+  prove every at in 0..pattern.cells.size { pattern.sounds(at) == pattern.cells[at] } by {
+    position_is(at, pattern.cells.size, 0, at)
+  }
+}

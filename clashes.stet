@@ -1,0 +1,147 @@
+// Counts the clashes between voices, which may have different lengths.
+
+part of evenbeats
+
+// Returns the number of steps after which voices that start together first line up again.
+pub fn shared_cycle(voices: [Pattern]) -> Int fails Problem {
+  claim if succeeds { line_up_after(voices, result) }
+  claim every span: Int {
+    if line_up_after(voices, span) { succeeds and result <= span }
+  }
+
+  var cycle = 1
+  for index, voice in voices {
+    invariant line_up_after(voices[..index], cycle)
+    invariant every span: Int {
+      if line_up_after(voices, span) { span % cycle == 0 }
+    }
+
+    common = cycle.gcd(voice.steps())
+    laps = voice.steps() / common
+    proof least_multiple_divides(cycle, voice.steps(), common)
+    prove every earlier in voices[..index] { cycle * laps % earlier.cells.size == 0 } by {
+      multiple_of_multiple(cycle * laps, cycle, earlier.cells.size)
+    }
+
+    prove every span: Int {
+      if line_up_after(voices, span) { span % (cycle * laps) == 0 and span >= cycle * laps }
+    } by {
+      common_multiple_is_multiple(span, cycle, voice.steps(), common)
+    }
+
+    cycle = cycle.checked_mul(laps) else fail :cycle_too_long
+  }
+
+  cycle
+}
+
+// Counts the clashes in one shared cycle. Each pair of voices that hit on one step is a clash, so
+// three on one step make three. The time depends on the voices' own lengths, and not on that cycle.
+pub fn count_clashes(voices: [Pattern]) -> Int fails Problem {
+  claim if shared_cycle(voices) returns span {
+    if succeeds {
+      result == clashes_among(voices, span)
+    } else {
+      clashes_among(voices, span) > Int.max_value()
+    }
+  }
+
+  span = shared_cycle(voices)
+  var total = i128(0)
+  for index, voice in voices {
+    invariant total == clashes_among(voices[..index], span)
+
+    total += count_clashes_with(voice, voices[..index], span)
+  }
+
+  Int.of(total) else fail :too_many_clashes
+}
+
+fn count_clashes_with(voice: Pattern, others: [Pattern], span: Int) -> i128 {
+  proved require line_up_after(others, span) and span % voice.cells.size == 0
+  claim result == clashes_with(voice, others, span)
+
+  costs = step_costs(voice.steps(), others, span)
+  var total = i128(0)
+  for step, is_hit in voice.cells {
+    invariant total == cost_of_hits(voice, step, 0, others, span / voice.cells.size)
+
+    if is_hit { total += costs[step] }
+  }
+
+  proof unrotated(voice)
+  proof costs_add_up(voice, 0, voice, others, span)
+  total
+}
+
+// For each step of a voice that has this many, returns the clashes that a hit there would have
+// with the others in `span` steps.
+fn step_costs(steps: Size, others: [Pattern], span: Int) -> List<i128> {
+  proved require steps > 0 and line_up_after(others, span) and span % steps == 0
+  claim result.size == steps
+  claim every step in 0..steps {
+    result[step] == cost_of_step(others, step, steps, span / steps)
+  }
+
+  var costs = List.filled(steps, i128(0))
+  for index, other in others {
+    invariant costs.size == steps
+    invariant every step in 0..steps {
+      costs[step] == cost_of_step(others[..index], step, steps, span / steps)
+    }
+
+    // These two line up after `laps` of the voice, and that repeats to fill the span. Steps that
+    // are `common` apart meet the same cells of the other, so only the first few need counting.
+    common = steps.gcd(other.steps())
+    laps = other.steps() / common
+    repeats = span / steps / laps
+    counts = List.filled_by(common, step => count_meetings(other, step, steps, laps))
+    prove every step in 0..steps {
+      counts[step % common] * repeats == meetings(other, step, steps, span / steps)
+    } by {
+      meetings_fold(other, step, steps, span, common)
+    }
+
+    costs = List.filled_by(steps, step => costs[step] + i128(counts[step % common]) * repeats)
+  }
+
+  costs
+}
+
+// Counts how many of the steps `first`, `first + stride` and so on are hits, for `laps` of them.
+fn count_meetings(other: Pattern, first: Int, stride: Int, laps: Int) -> Int {
+  require laps >= 0
+  claim result == meetings(other, first, stride, laps)
+
+  var count = 0
+  for lap in 0..laps {
+    invariant count == meetings(other, first, stride, lap)
+
+    if other.is_hit(first + lap * stride) { count += 1 }
+  }
+
+  count
+}
+
+// After `span` steps, every voice is back at its start.
+pub spec fn line_up_after(voices: [Pattern], span: Int) -> Bool {
+  span > 0 and every voice in voices { span % voice.cells.size == 0 }
+}
+
+// How many of the first `span` steps are hits in both voices.
+pub spec fn clashes_between(voice: Pattern, other: Pattern, span: Int) -> Int {
+  range_list(0, span).count(step => voice.sounds(step) and other.sounds(step))
+}
+
+pub spec fn clashes_with(voice: Pattern, others: [Pattern], span: Int) -> Int {
+  others.sum(other => clashes_between(voice, other, span))
+}
+
+// The clashes of every pair of voices.
+pub spec fn clashes_among(voices: [Pattern], span: Int) -> Int {
+  claim result >= 0
+
+  last = voices.last() else return 0
+  earlier = voices[..voices.size - 1]
+  clashes_among(earlier, span) + clashes_with(last, earlier, span)
+}

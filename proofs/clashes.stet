@@ -1,0 +1,255 @@
+// Shows that counting clashes by the cost of each step gives what a walk through the whole shared
+// cycle would.
+
+part of evenbeats
+
+// How often a hit on `step` meets the other voice, if it comes round every `stride` steps.
+spec fn meetings(other: Pattern, step: Int, stride: Int, laps: Int) -> Int {
+  decreases max(laps, 0)
+
+  if laps <= 0 { return 0 }
+  meetings(other, step, stride, laps - 1) + Int(other.sounds(step + (laps - 1) * stride))
+}
+
+spec fn cost_of_step(others: [Pattern], step: Int, stride: Int, laps: Int) -> Int {
+  others.sum(other => meetings(other, step, stride, laps))
+}
+
+// The cost of the hits among the voice's first `length` cells, once they're rotated.
+spec fn cost_of_hits(
+  voice: Pattern,
+  length: Int,
+  rotation: Int,
+  others: [Pattern],
+  laps: Int,
+) -> Int {
+  decreases max(length, 0)
+
+  if length <= 0 or length > voice.cells.size { return 0 }
+  cost = cost_of_step(others, length - 1 + rotation, voice.cells.size, laps)
+  cost_of_hits(voice, length - 1, rotation, others, laps)
+    + if voice.cells[length - 1] { cost } else { 0 }
+}
+
+// The clashes of a rotated voice with another, in the `length` steps from `start`.
+spec fn overlap(voice: Pattern, rotation: Int, other: Pattern, start: Int, length: Int) -> Int {
+  decreases max(length, 0)
+
+  if length <= 0 { return 0 }
+  step = start + length - 1
+  overlap(voice, rotation, other, start, length - 1)
+    + Int(voice.sounds(step - rotation) and other.sounds(step))
+}
+
+proof fn repeats_after(pattern: Pattern, step: Int, span: Int) {
+  require span >= 0, span % pattern.cells.size == 0
+  claim pattern.sounds(step + span) == pattern.sounds(step)
+
+  position_repeats(step, span / pattern.cells.size, pattern.cells.size)
+}
+
+proof fn meetings_join(other: Pattern, step: Int, stride: Int, first: Int, second: Int) {
+  require first >= 0, second >= 0
+  decreases second
+  claim meetings(other, step, stride, first + second)
+    == meetings(other, step, stride, first) + meetings(other, step + first * stride, stride, second)
+
+  if second > 0 { meetings_join(other, step, stride, first, second - 1) }
+}
+
+proof fn meetings_repeat(other: Pattern, step: Int, stride: Int, laps: Int, cycles: Int) {
+  decreases max(laps, 0)
+  claim meetings(other, step + cycles * other.cells.size, stride, laps)
+    == meetings(other, step, stride, laps)
+
+  if laps > 0 {
+    meetings_repeat(other, step, stride, laps - 1, cycles)
+    position_repeats(step + (laps - 1) * stride, cycles, other.cells.size)
+  }
+}
+
+// If the laps end with the two voices lined up, it doesn't matter which lap comes first.
+proof fn meetings_slide(other: Pattern, step: Int, stride: Int, laps: Int, skipped: Int) {
+  require stride > 0, laps > 0, stride * laps % other.cells.size == 0
+  decreases max(skipped, -skipped)
+  claim meetings(other, step + skipped * stride, stride, laps)
+    == meetings(other, step, stride, laps)
+
+  if skipped != 0 {
+    meetings_slide(other, step, stride, laps, if skipped > 0 { skipped - 1 } else { skipped + 1 })
+    from = step + (if skipped > 0 { skipped - 1 } else { skipped }) * stride
+    meetings_join(other, from, stride, 1, laps)
+    meetings_join(other, from, stride, laps, 1)
+    repeats_after(other, from, stride * laps)
+  }
+}
+
+proof fn meetings_scale(other: Pattern, step: Int, stride: Int, laps: Int, repeats: Int) {
+  require stride > 0, laps > 0, stride * laps % other.cells.size == 0, repeats >= 0
+  decreases repeats
+  claim meetings(other, step, stride, repeats * laps)
+    == repeats * meetings(other, step, stride, laps)
+
+  if repeats > 0 {
+    meetings_scale(other, step, stride, laps, repeats - 1)
+    meetings_join(other, step, stride, (repeats - 1) * laps, laps)
+    meetings_slide(other, step, stride, laps, (repeats - 1) * laps)
+  }
+}
+
+// This is the shortcut that `step_costs` takes.
+proof fn meetings_fold(other: Pattern, step: Int, stride: Int, span: Int, common: Int) {
+  require is_gcd(stride, other.cells.size, common), step >= 0
+  require span > 0, span % stride == 0, span % other.cells.size == 0
+  claim other.cells.size / common > 0
+  claim meetings(other, step, stride, span / stride)
+    == meetings(other, step % common, stride, other.cells.size / common)
+      * (span / stride / (other.cells.size / common))
+
+  laps = other.cells.size / common
+  least_multiple_divides(stride, other.cells.size, common)
+  common_multiple_is_multiple(span, stride, other.cells.size, common)
+  meetings_scale(other, step, stride, laps, span / stride / laps)
+  prove span / stride / laps * laps == span / stride
+
+  gcd_is_a_mix(stride, other.cells.size, common)
+  mix = gcd_mix(stride, other.cells.size, common)
+  skipped = step / common * mix.first
+  cycles = step / common * mix.second
+  prove step == step % common + skipped * stride + cycles * other.cells.size
+  meetings_slide(other, step % common, stride, laps, skipped)
+  meetings_repeat(other, step % common + skipped * stride, stride, laps, cycles)
+}
+
+proof fn overlaps_join(
+  voice: Pattern,
+  rotation: Int,
+  other: Pattern,
+  start: Int,
+  first: Int,
+  second: Int,
+) {
+  require first >= 0, second >= 0
+  decreases second
+  claim overlap(voice, rotation, other, start, first + second)
+    == overlap(voice, rotation, other, start, first)
+      + overlap(voice, rotation, other, start + first, second)
+
+  if second > 0 {
+    overlaps_join(voice, rotation, other, start, first, second - 1)
+  }
+}
+
+// A shared cycle has the same clashes wherever it's taken to start.
+proof fn overlap_slides(voice: Pattern, rotation: Int, other: Pattern, start: Int, span: Int) {
+  require start >= 0, span > 0, span % voice.cells.size == 0, span % other.cells.size == 0
+  decreases start
+  claim overlap(voice, rotation, other, start, span) == overlap(voice, rotation, other, 0, span)
+
+  if start > 0 {
+    overlap_slides(voice, rotation, other, start - 1, span)
+    overlaps_join(voice, rotation, other, start - 1, 1, span)
+    overlaps_join(voice, rotation, other, start - 1, span, 1)
+    repeats_after(voice, start - 1 - rotation, span)
+    repeats_after(other, start - 1, span)
+  }
+}
+
+proof fn clashes_are_overlap(
+  voice: Pattern,
+  rotation: Int,
+  rotated: Pattern,
+  other: Pattern,
+  span: Int,
+) {
+  require rotated.is_rotation_of(voice, rotation), span >= 0
+  decreases span
+  claim clashes_between(rotated, other, span) == overlap(voice, rotation, other, 0, span)
+
+  if span > 0 {
+    clashes_are_overlap(voice, rotation, rotated, other, span - 1)
+    position_moves(span - 1, -rotation, voice.cells.size)
+    prove rotated.sounds(span - 1) == voice.sounds(span - 1 - rotation)
+  }
+}
+
+// Going through the steps in order is the same as going through each cell's laps in turn.
+proof fn overlap_is_cost(voice: Pattern, rotation: Int, other: Pattern, laps: Int) {
+  require laps >= 0
+  decreases laps
+  claim overlap(voice, rotation, other, rotation, laps * voice.cells.size)
+    == cost_of_hits(voice, voice.cells.size, rotation, [other], laps)
+
+  steps = voice.cells.size
+  if laps > 0 {
+    overlap_is_cost(voice, rotation, other, laps - 1)
+    overlaps_join(voice, rotation, other, rotation, (laps - 1) * steps, steps)
+    lap_adds_cost(voice, steps, rotation, other, laps - 1)
+  } else {
+    nothing_costs_nothing(voice, steps, rotation, [other], 0)
+  }
+}
+
+proof fn lap_adds_cost(voice: Pattern, length: Int, rotation: Int, other: Pattern, laps: Int) {
+  require 0 <= length <= voice.cells.size, laps >= 0
+  decreases length
+  claim cost_of_hits(voice, length, rotation, [other], laps + 1)
+    == cost_of_hits(voice, length, rotation, [other], laps)
+      + overlap(voice, rotation, other, rotation + laps * voice.cells.size, length)
+
+  if length > 0 {
+    lap_adds_cost(voice, length - 1, rotation, other, laps)
+    position_is(laps * voice.cells.size + length - 1, voice.cells.size, laps, length - 1)
+  }
+}
+
+proof fn nothing_costs_nothing(
+  voice: Pattern,
+  length: Int,
+  rotation: Int,
+  others: [Pattern],
+  laps: Int,
+) {
+  require laps == 0 or others.size == 0
+  decreases max(length, 0)
+  claim cost_of_hits(voice, length, rotation, others, laps) == 0
+
+  if length > 0 {
+    nothing_costs_nothing(voice, length - 1, rotation, others, laps)
+  }
+}
+
+proof fn costs_join(voice: Pattern, length: Int, rotation: Int, others: [Pattern], laps: Int) {
+  require others.size > 0
+  decreases max(length, 0)
+  claim cost_of_hits(voice, length, rotation, others, laps)
+    == cost_of_hits(voice, length, rotation, others[..others.size - 1], laps)
+      + cost_of_hits(voice, length, rotation, [others[others.size - 1]], laps)
+
+  if length > 0 { costs_join(voice, length - 1, rotation, others, laps) }
+}
+
+proof fn costs_add_up(
+  voice: Pattern,
+  rotation: Int,
+  rotated: Pattern,
+  others: [Pattern],
+  span: Int,
+) {
+  require rotation >= 0, rotated.is_rotation_of(voice, rotation)
+  require line_up_after(others, span), span % voice.cells.size == 0
+  decreases others.size
+  claim clashes_with(rotated, others, span)
+    == cost_of_hits(voice, voice.cells.size, rotation, others, span / voice.cells.size)
+
+  laps = span / voice.cells.size
+  if others.last() is some(last) {
+    costs_add_up(voice, rotation, rotated, others[..others.size - 1], span)
+    costs_join(voice, voice.cells.size, rotation, others, laps)
+    clashes_are_overlap(voice, rotation, rotated, last, span)
+    overlap_slides(voice, rotation, last, rotation, span)
+    overlap_is_cost(voice, rotation, last, laps)
+  } else {
+    nothing_costs_nothing(voice, voice.cells.size, rotation, others, laps)
+  }
+}

@@ -1,0 +1,15 @@
+// Slow, plain versions of the package's answers, which work on lists of cells and call none of it.
+
+pub type Cells = List<Bool> where 1 <= it.size <= 6
+pub type Band = List<Cells> where it.size <= 4
+
+// Walks until all the voices are back at their starts, and counts the pairs that hit together.
+pub fn walk(voices: [List<Bool>]) -> (Int, Int) {
+  var steps = 0, clashes = 0
+  loop {
+    playing = voices.count(cells => cells[steps % cells.size])
+    clashes += playing * (playing - 1) / 2
+    steps += 1
+    if voices.all(cells => steps % cells.size == 0) { return (steps, clashes) }
+  }
+}
