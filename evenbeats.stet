@@ -5,7 +5,7 @@
 
 pub module
 
-part rhythm, pattern, accents, interlock, clashes
+part rhythm, pattern, accents, interlock, clashes, rotations
 part proofs/cycles, proofs/rhythm, proofs/pattern, proofs/multiples, proofs/clashes
 
 // Why a request was refused.

@@ -253,3 +253,17 @@ proof fn costs_add_up(
     nothing_costs_nothing(voice, voice.cells.size, rotation, others, laps)
   }
 }
+
+proof fn cost_repeats(others: [Pattern], step: Int, stride: Int, span: Int) {
+  require stride > 0, line_up_after(others, span), span % stride == 0
+  claim cost_of_step(others, step + stride, stride, span / stride)
+    == cost_of_step(others, step, stride, span / stride)
+
+  laps = span / stride
+  prove stride * laps == span
+  prove every other in others {
+    meetings(other, step + stride, stride, laps) == meetings(other, step, stride, laps)
+  } by {
+    meetings_slide(other, step, stride, laps, 1)
+  }
+}

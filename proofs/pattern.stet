@@ -99,3 +99,17 @@ proof fn unrotated(pattern: Pattern) {
     position_is(at, pattern.cells.size, 0, at)
   }
 }
+
+proof fn rotation_wraps(pattern: Pattern, rotation: Int, rotated: Pattern) {
+  claim if rotated.is_rotation_of(pattern, rotation) {
+    rotated.is_rotation_of(pattern, rotation.floor_mod(pattern.cells.size))
+  }
+
+  steps = pattern.cells.size
+  step_splits(rotation, steps)
+  prove every at in 0..steps {
+    pattern.sounds(at - rotation) == pattern.sounds(at - rotation.floor_mod(steps))
+  } by {
+    position_repeats(at - rotation, rotation.floor_div(steps), steps)
+  }
+}

@@ -13,3 +13,9 @@ pub fn walk(voices: [List<Bool>]) -> (Int, Int) {
     if voices.all(cells => steps % cells.size == 0) { return (steps, clashes) }
   }
 }
+
+pub fn rotated(cells: [Bool], rotation: Int) -> List<Bool> {
+  var moved = List.filled(cells.size, false)
+  for step, cell in cells { moved[(step + rotation).floor_mod(cells.size)] = cell }
+  moved
+}
