@@ -22,6 +22,77 @@ pub fn Pattern.suggest_rotation(self, others: [Pattern]) -> Int fails Problem {
   quietest_rotation(clashes)
 }
 
+// A rotation for each voice, and the voices with those rotations made.
+pub data Arrangement { rotations: List<Int>, voices: List<Pattern> }
+
+// Rotates the voices to reduce the clashes among all of them. The first one keeps the beat, and
+// never moves. The others move one at a time, until no such move would help, so there may be a
+// better arrangement that takes two moves at once.
+pub fn suggest_rotations(voices: [Pattern]) -> Arrangement fails Problem {
+  claim succeeds == (shared_cycle(voices) succeeds)
+  claim if succeeds { result.rearranges(voices) }
+
+  // It never clashes more than the original.
+  claim if succeeds and shared_cycle(voices) returns span {
+    clashes_among(result.voices, span) <= clashes_among(voices, span)
+  }
+
+  claim terminates
+
+  span = shared_cycle(voices)
+  var arrangement = Arrangement { rotations: List.filled(voices.size, 0), voices }
+  prove every voice in voices { voice.is_rotation_of(voice, 0) } by { unrotated(voice) }
+  loop {
+    invariant arrangement.rearranges(voices)
+    invariant clashes_among(arrangement.voices, span) <= clashes_among(voices, span)
+    decreases clashes_among(arrangement.voices, span)
+
+    spec before = clashes_among(arrangement.voices, span)
+    var has_moved = false
+    for index in 1..voices.size {
+      invariant arrangement.rearranges(voices)
+      invariant clashes_among(arrangement.voices, span) <= before - Int(has_moved)
+
+      if arrangement.improve(voices, index, span) { has_moved = true }
+    }
+
+    if not has_moved { return arrangement }
+  }
+}
+
+// Moves one voice to its best rotation, unless it's already at one, and says whether it moved.
+fn Arrangement.improve(edit self, originals: [Pattern], index: Int, span: Int) -> Bool {
+  proved require 1 <= index < originals.size
+    and @rearranges(originals)
+    and line_up_after(originals, span)
+  claim @rearranges(originals)
+  claim clashes_among(@voices, span) <= clashes_among(old @voices, span) - Int(result)
+
+  voice = originals[index]
+  others = @voices[..index] + @voices[index + 1..]
+  clashes = clashes_by_rotation(voice, others, span)
+  best = quietest_rotation(clashes)
+  now = @rotations[index]
+  if clashes[best.floor_mod(clashes.size)] >= clashes[now.floor_mod(clashes.size)] { return false }
+
+  proof one_voice_and_the_rest(@voices, index, span)
+  @rotations[index] = best
+  @voices[index] = voice.rotated(best)
+  prove others == @voices[..index] + @voices[index + 1..]
+  proof one_voice_and_the_rest(@voices, index, span)
+  true
+}
+
+// Each voice is its original with the stated rotation, which is 0 for the first.
+pub spec fn Arrangement.rearranges(self, originals: [Pattern]) -> Bool {
+  @voices.size == originals.size
+    and @rotations.size == originals.size
+    and (originals.size == 0 or @rotations[0] == 0)
+    and every index in 0..originals.size {
+      @voices[index].is_rotation_of(originals[index], @rotations[index])
+    }
+}
+
 // Returns the voice's clashes with the others, for each rotation from 0 up to its length.
 fn clashes_by_rotation(voice: Pattern, others: [Pattern], span: Int) -> List<i128> {
   proved require line_up_after(others, span) and span % voice.cells.size == 0

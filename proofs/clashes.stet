@@ -267,3 +267,27 @@ proof fn cost_repeats(others: [Pattern], step: Int, stride: Int, span: Int) {
     meetings_slide(other, step, stride, laps, 1)
   }
 }
+
+// The clashes among some voices are those of any one of them, plus those among the rest.
+proof fn one_voice_and_the_rest(voices: [Pattern], index: Int, span: Int) {
+  require 0 <= index < voices.size
+  decreases voices.size
+  claim clashes_among(voices, span)
+    == clashes_with(voices[index], voices[..index] + voices[index + 1..], span)
+      + clashes_among(voices[..index] + voices[index + 1..], span)
+
+  rest = voices[..index] + voices[index + 1..]
+  earlier = voices[..voices.size - 1]
+  last = voices[voices.size - 1]
+  if index < voices.size - 1 {
+    one_voice_and_the_rest(earlier, index, span)
+    middle = earlier[..index] + earlier[index + 1..]
+    prove rest == middle + [last] and rest[..rest.size - 1] == middle
+    prove clashes_between(last, voices[index], span) == clashes_between(voices[index], last, span)
+    prove earlier == earlier[..index] + [voices[index]] + earlier[index + 1..]
+    prove clashes_with(last, earlier, span)
+      == clashes_with(last, middle, span) + clashes_between(last, voices[index], span)
+  } else {
+    prove rest == earlier
+  }
+}

@@ -1,4 +1,4 @@
-import evenbeats { Pattern, Rhythm }
+import evenbeats { Pattern, Rhythm, count_clashes, suggest_rotations }
 import ./model { Band, Cells }
 
 fn suggested(voice: Str, others: [Str]) -> Int {
@@ -33,4 +33,29 @@ test "the suggestion is the best that trying each rotation finds" (cells: Cells,
   })
 
   expect Pattern(cells).suggest_rotation(others.map(other => Pattern(other))) == best
+}
+
+test "voices that all start on the beat are moved apart" {
+  voices = [4, 2, 4, 1].map(hits => Rhythm(hits, 16).pattern())
+  arrangement = suggest_rotations(voices)
+  expect count_clashes(voices) == 11
+  expect arrangement.rotations == [0, 1, -1, 2]
+  expect count_clashes(arrangement.voices) == 0
+}
+
+test "an arrangement is no worse, and no single move improves it" (band: Band) {
+  arrangement = suggest_rotations(band.map(cells => Pattern(cells)))
+  moved =
+    List.filled_by(band.size, index => model.rotated(band[index], arrangement.rotations[index]))
+  expect arrangement.voices.map(voice => voice.cells) == moved
+
+  (_, clashes) = model.walk(moved)
+  expect clashes <= model.walk(band.map(cells => cells)).1
+  for index in 1..band.size {
+    for rotation in 0..band[index].size {
+      var tried = copy moved
+      tried[index] = model.rotated(band[index], rotation)
+      expect model.walk(tried).1 >= clashes
+    }
+  }
 }
