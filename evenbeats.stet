@@ -5,8 +5,13 @@
 
 pub module
 
-part rhythm, pattern, accents, interlock, clashes, rotations
-part proofs/cycles, proofs/rhythm, proofs/pattern, proofs/multiples, proofs/clashes
+part rhythm, pattern, accents, interlock, clashes, rotations, recognition
+part proofs/cycles
+part proofs/rhythm
+part proofs/pattern
+part proofs/multiples
+part proofs/clashes
+part proofs/recognition
 
 // Why a request was refused.
 pub type Problem =

@@ -48,12 +48,22 @@ proof fn stretches_join(pattern: Pattern, start: Int, first: Int, second: Int) {
   range_list_join(start, start + first, start + first + second)
 }
 
+proof fn stretch_slides(pattern: Pattern, start: Int, length: Int) {
+  require length >= 0
+  claim pattern.hits_in(start + 1, length)
+    == pattern.hits_in(start, length)
+      + Int(pattern.sounds(start + length))
+      - Int(pattern.sounds(start))
+
+  stretches_join(pattern, start, 1, length)
+  stretches_join(pattern, start, length, 1)
+}
+
 // Sliding a whole cycle along by one step drops a cell and picks the same one up again.
 proof fn cycle_slides(pattern: Pattern, start: Int) {
   claim pattern.hits_in(start + 1, pattern.cells.size) == pattern.hits_in(start, pattern.cells.size)
 
-  stretches_join(pattern, start, 1, pattern.cells.size)
-  stretches_join(pattern, start, pattern.cells.size, 1)
+  stretch_slides(pattern, start, pattern.cells.size)
   position_repeats(start, 1, pattern.cells.size)
 }
 

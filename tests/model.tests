@@ -19,3 +19,19 @@ pub fn rotated(cells: [Bool], rotation: Int) -> List<Bool> {
   for step, cell in cells { moved[(step + rotation).floor_mod(cells.size)] = cell }
   moved
 }
+
+// The hits in the stretch of this length that begins at each step.
+pub fn stretch_hits(cells: [Bool], length: Int) -> List<Int> {
+  twice = cells + cells
+  List.filled_by(cells.size, start => twice[start..start + length].count(cell => cell))
+}
+
+// The shortest length at which two stretches differ by more than one hit.
+pub fn shortest_uneven_length(cells: [Bool]) -> Int? {
+  for length in 1..=cells.size {
+    counts = stretch_hits(cells, length)
+    if counts.any(a => counts.any(b => a - b > 1)) { return length }
+  }
+
+  none
+}

@@ -1,0 +1,105 @@
+// Recognizes a pattern that's already even, or shows where it isn't.
+//
+// It all rests on a step's *lead*, which is how far the hits up to and including that step are
+// ahead of a perfectly steady rate. To keep it whole, a hit is worth as much as the cycle has
+// steps. A pattern is even exactly if no two leads are a whole hit apart.
+
+part of evenbeats
+
+pub type Recognition = even(Rhythm) | uneven(Imbalance)
+
+// Two stretches of `length` steps that differ by two hits or more. Either may run on past the end
+// of the cycle, into the next one.
+pub data Imbalance { length: Int, fuller: Stretch, emptier: Stretch }
+
+pub data Stretch { start: Int, hits: Int }
+
+// Returns the rhythm that plays this pattern, with the smallest rotation that does. If there's
+// none, it returns two stretches that show why. It takes linear time.
+pub fn Pattern.recognize(self) -> Recognition {
+  claim if result is :even(rhythm) {
+    rhythm.steps == @steps()
+      and rhythm.hits == @hits()
+      and every step: Int { rhythm.sounds(step) == @sounds(step) }
+  }
+
+  claim if result is :uneven(imbalance) { imbalance.is_found_in(self) }
+
+  leads = @leads()
+  ahead = leads.find_max_by(lead => lead) else panic("a pattern has at least one step")
+  behind = leads.find_min_by(lead => lead) else panic("a pattern has at least one step")
+  if leads[ahead] - leads[behind] < @steps() {
+    // The hit that's furthest ahead is the one that's exactly on time, so the rhythm starts there.
+    rhythm = Rhythm { hits: @hits(), steps: @steps(), rotation: ahead }
+    prove every step: Int { rhythm.sounds(step) == @sounds(step) } by {
+      close_leads_are_even(self, rhythm, step)
+    }
+
+    return :even(rhythm)
+  }
+
+  length = (ahead - behind).floor_mod(@steps())
+  proof position_is(ahead, @steps(), 0, ahead)
+  proof position_is(behind, @steps(), 0, behind)
+  proof position_moves(ahead - behind, behind, @steps())
+  prove @is_lopsided(behind, length)
+  imbalance = @extremes(length)
+  proof lopsided_is_uneven(self, behind, length, imbalance.emptier.hits, imbalance.fuller.hits)
+  :uneven(imbalance)
+}
+
+fn Pattern.leads(self) -> List<i128> {
+  claim result.size == @cells.size and every step in 0..result.size { result[step] == @lead(step) }
+
+  hits = @hits()
+  var leads = List<i128>(), lead = i128(0)
+  proof last_lead_is_zero(self)
+  for step, is_hit in @cells {
+    invariant leads.size == step and lead == @lead(step - 1)
+    invariant every done in 0..step { leads[done] == @lead(done) }
+
+    proof lead_advances(self, step)
+    proof position_is(step, @steps(), 0, step)
+    lead += (if is_hit { @steps() } else { 0 }) - hits
+    leads.push(lead)
+  }
+
+  leads
+}
+
+// Returns the first of the fullest stretches of this length, and the first of the emptiest.
+fn Pattern.extremes(self, length: Int) -> Imbalance {
+  require 0 <= length <= @steps()
+  claim result.length == length
+  claim result.fuller.is_found_in(self, length) and result.emptier.is_found_in(self, length)
+  claim every start in 0..@steps() {
+    result.emptier.hits <= @hits_in(start, length) <= result.fuller.hits
+  }
+
+  proof first_cycle_is_the_cells(self, length)
+  var hits: Int = @cells[..length].count(cell => cell)
+  var fuller = Stretch { start: 0, hits }, emptier = fuller
+  for start in 1..@steps() {
+    invariant hits == @hits_in(start - 1, length)
+    invariant fuller.is_found_in(self, length) and emptier.is_found_in(self, length)
+    invariant every done in 0..start { emptier.hits <= @hits_in(done, length) <= fuller.hits }
+
+    proof stretch_slides(self, start - 1, length)
+    hits += Int(@is_hit(start - 1 + length)) - Int(@is_hit(start - 1))
+    if hits > fuller.hits { fuller = Stretch { start, hits } }
+    if hits < emptier.hits { emptier = Stretch { start, hits } }
+  }
+
+  Imbalance { length, fuller, emptier }
+}
+
+pub spec fn Imbalance.is_found_in(self, pattern: Pattern) -> Bool {
+  0 < @length < pattern.cells.size
+    and @fuller.is_found_in(pattern, @length)
+    and @emptier.is_found_in(pattern, @length)
+    and @fuller.hits >= @emptier.hits + 2
+}
+
+pub spec fn Stretch.is_found_in(self, pattern: Pattern, length: Int) -> Bool {
+  0 <= @start < pattern.cells.size and @hits == pattern.hits_in(@start, length)
+}
