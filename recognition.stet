@@ -15,7 +15,7 @@ pub data Imbalance { length: Int, fuller: Stretch, emptier: Stretch }
 pub data Stretch { start: Int, hits: Int }
 
 // Returns the rhythm that plays this pattern, with the smallest rotation that does. If there's
-// none, it returns two stretches that show why. It takes linear time.
+// none, it returns the shortest two stretches that show why. It takes linear time.
 pub fn Pattern.recognize(self) -> Recognition {
   claim if result is :even(rhythm) {
     rhythm.steps == @steps()
@@ -38,18 +38,56 @@ pub fn Pattern.recognize(self) -> Recognition {
     return :even(rhythm)
   }
 
-  length = (ahead - behind).floor_mod(@steps())
+  known = Run { after: behind, length: (ahead - behind).floor_mod(@steps()) }
   proof position_is(ahead, @steps(), 0, ahead)
   proof position_is(behind, @steps(), 0, behind)
   proof position_moves(ahead - behind, behind, @steps())
-  prove @is_lopsided(behind, length)
-  imbalance = @extremes(length)
-  proof lopsided_is_uneven(self, behind, length, imbalance.emptier.hits, imbalance.fuller.hits)
+  crowded = @shorten(known, leads, sign: 1)
+  shortest = @shorten(crowded, leads, sign: -1)
+  imbalance = @extremes(shortest.length)
+  proof lopsided_is_uneven(
+    self, shortest.after, shortest.length, imbalance.emptier.hits, imbalance.fuller.hits,
+  )
   :uneven(imbalance)
 }
 
+// The `length` steps that follow the step `after`.
+data Run { after: Int, length: Int }
+
+// Returns the shortest run over which the lead gains a whole hit, or loses one if `sign` is -1.
+// If none is shorter than `known`, it returns that.
+fn Pattern.shorten(self, known: Run, leads: [i128], sign: Int) -> Run {
+  proved require (sign == 1 or sign == -1)
+    and @has_leads(leads)
+    and @is_lopsided(known.after, known.length)
+  claim @is_lopsided(result.after, result.length)
+
+  steps = @steps()
+  var shortest = known
+
+  // These are the steps that a shorter run could still follow. Their signed leads rise from front
+  // to back, since a later step with a lead as low is always the better choice.
+  var candidates = Deque<(Size, i128)>()
+  for end in 0..steps + known.length {
+    invariant @is_lopsided(shortest.after, shortest.length)
+    invariant every (after, lead) in candidates { after < end and lead == sign * @lead(after) }
+
+    end_lead = sign * leads[end % steps]
+    proof position_moves(end, 0, steps)
+    while candidates.first() is some((after, lead)) and end_lead - lead >= steps {
+      if end - after < shortest.length { shortest = Run { after, length: end - after } }
+      _ = candidates.pop_front()
+    }
+
+    while candidates.last() is some((_, lead)) and lead >= end_lead { _ = candidates.pop_back() }
+    candidates.push_back((end, end_lead))
+  }
+
+  shortest
+}
+
 fn Pattern.leads(self) -> List<i128> {
-  claim result.size == @cells.size and every step in 0..result.size { result[step] == @lead(step) }
+  claim @has_leads(result)
 
   hits = @hits()
   var leads = List<i128>(), lead = i128(0)

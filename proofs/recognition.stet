@@ -7,6 +7,10 @@ spec fn Pattern.lead(self, step: Int) -> Int {
   @hits_in(0, length) * @cells.size - length * @hits()
 }
 
+spec fn Pattern.has_leads(self, leads: [i128]) -> Bool {
+  leads.size == @cells.size and every step in 0..leads.size { leads[step] == @lead(step) }
+}
+
 // The `length` steps that follow `after` are at least a whole hit from their exact share.
 spec fn Pattern.is_lopsided(self, after: Int, length: Int) -> Bool {
   gain = @lead(after + length) - @lead(after)

@@ -21,6 +21,14 @@ test "an uneven stretch may wrap round the end" {
   })
 }
 
+test "the son clave is uneven where x.x is set against three rests" {
+  expect Pattern.parse("x..x..x...x.x...").recognize() == :uneven(Imbalance {
+    length: 3,
+    fuller: Stretch { start: 10, hits: 2 },
+    emptier: Stretch { start: 7, hits: 0 },
+  })
+}
+
 fn check_recognition(cells: [Bool]) {
   match Pattern(cells).recognize() {
     :even(rhythm) => {
@@ -31,6 +39,7 @@ fn check_recognition(cells: [Bool]) {
       }
     }
     :uneven(Imbalance { length, fuller, emptier }) => {
+      expect model.shortest_uneven_length(cells) == length
       counts = model.stretch_hits(cells, length)
       expect counts.find(fuller.hits) == fuller.start and counts.find(emptier.hits) == emptier.start
       expect fuller.hits >= emptier.hits + 2
@@ -42,6 +51,18 @@ test "every pattern of up to 12 steps is judged as comparing all its stretches w
   for steps in 1..=12 {
     for bits in 0..1 << steps {
       check_recognition(List.filled_by(steps, step => (bits >> step) & 1 == 1))
+    }
+  }
+}
+
+// Random cells are nearly always uneven at a length of 2, so these start from an even rhythm.
+test "a rhythm with two neighbors swapped is judged in the same way" {
+  for hits in 1..34 {
+    rhythm = Rhythm(hits, 34).pattern()
+    for step in 0..34 {
+      var cells = copy rhythm.cells
+      cells.swap(step, (step + 1) % 34)
+      check_recognition(cells)
     }
   }
 }
