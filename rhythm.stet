@@ -18,6 +18,16 @@ pub fn Rhythm.new(hits: Int, steps: Int, rotation: Int = 0) -> Rhythm fails Prob
   Rhythm { hits, steps, rotation: rotation.floor_mod(steps) }
 }
 
+Rhythm is Shown {
+  fn text(self) -> Text {
+    if @rotation == 0 {
+      "{@hits} in {@steps}"
+    } else {
+      "{@hits} in {@steps}, rotated by {@rotation}"
+    }
+  }
+}
+
 pub fn Rhythm.is_hit(self, step: Int) -> Bool {
   claim result == @sounds(step)
   claim never panics

@@ -45,7 +45,7 @@ fn show_recognition(name: Str, text: Str) {
   pattern = Pattern.parse(text)
   match pattern.recognize() {
     :even(rhythm) => {
-      Console.print("\n{name} is {rhythm.hits} in {rhythm.steps}, rotated by {rhythm.rotation}")
+      Console.print("\n{name} is {rhythm}")
       show("", text)
     }
     :uneven(imbalance) => {

@@ -63,3 +63,9 @@ test "silence has no next hit, and one that an Int can't hold is refused" {
   expect Rhythm(0, 8).next_hit(each(0, Int.max_value())) is none
   expect Rhythm(3, 8).next_hit(Int.max_value()) fails :past_last_step
 }
+
+test "a rhythm prints its counts, and a refusal says what was wrong" {
+  expect "{Rhythm(3, 8)}" == "3 in 8"
+  expect "{Rhythm(5, 8, -2)}" == "5 in 8, rotated by 6"
+  expect ("{Rhythm(9, 8)}" catch problem { "{problem}" }) == "expected 0 to 8 hits, but got 9"
+}
