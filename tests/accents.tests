@@ -36,3 +36,14 @@ test "each layer of accents is picked from the one before" {
   expect pattern.accent_levels([4, 2, 1]) == [4, 0, 1, 0, 2, 0, 1, 3, 0, 1, 0, 2]
   expect pattern.accent_levels([2, 3]) fails :does_not_fit(Overfill { hits: 3, room: 2 })
 }
+
+test "the levels are what accenting the accents gives" {
+  for hits in 0..=13 {
+    pattern = Rhythm(hits, 13, 2).pattern()
+    for count in 0..=hits {
+      layers = [pattern, pattern.accents(count), pattern.accents(count).accents(count / 2)]
+      expected = List.filled_by(13, step => Int(layers.count(layer => layer.is_hit(step))))
+      expect pattern.accent_levels([count, count / 2]) == expected
+    }
+  }
+}

@@ -39,3 +39,17 @@ test "no step is shared, and no hit is lost" (base: Pattern, counts: List<Count>
     expect Int(base.is_hit(step)) + voices.count(voice => voice.is_hit(step)) <= 1
   }
 }
+
+test "each voice is a basic rhythm on the steps that were still free" {
+  base = Rhythm(5, 16).pattern()
+  for first in 0..=10 {
+    for second in 0..=11 - first {
+      var free = List.filled_by(16, step => step).filter(step => not base.is_hit(step))
+      for voice in base.fit_voices([first, second]) {
+        on_free_steps = Pattern(free.map(step => voice.is_hit(step)))
+        expect on_free_steps == Rhythm(voice.hits(), free.size).pattern()
+        free.retain(step => not voice.is_hit(step))
+      }
+    }
+  }
+}
