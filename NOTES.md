@@ -13,3 +13,10 @@
 5. A suggested rotation never clashes more than the original.
 6. The next hit is a hit, and none is skipped on the way to it, however distant the step.
 7. If my pattern is called even, its counts and rotation rebuild it exactly. If it's called uneven, I'm shown two equally long stretches that differ by two hits or more.
+
+## Other rules
+- A cycle may have no hits, but it needs at least one step.
+- A space in a pattern's text is refused, since some people mean a rest by it and others don't.
+- If the next hit or a count of clashes is too large for an Int, the call fails.
+- The stretches shown for an uneven pattern are the first fullest and the first emptiest of their length, and may wrap round the end of the cycle.
+- Two rhythms are equal if their counts and rotations are. To ask whether they sound the same, compare their patterns.

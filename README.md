@@ -1,2 +1,71 @@
 # evenbeats
-A Stet package that spreads hits over a cycle as evenly as whole steps allow.
+A Stet package that spreads hits over a cycle as evenly as whole steps allow, for drum machines, blinking lights and duty cycles. It builds these Euclidean rhythms, accents them, fits more voices into their gaps, rotates voices apart, and recognizes patterns that are already even.
+
+Add it to your program with `stet add PATH/TO/THIS/FOLDER me/evenbeats`, and then:
+
+```stet
+import me/evenbeats { Pattern, Rhythm, count_clashes }
+
+fn main() {
+  rhythm = Rhythm(5, 13)
+  drum = rhythm.pattern()
+  Console.print("{drum}")  // x..x..x.x..x.
+  Console.print("{drum.accents(2)}")  // x.......x....
+  Console.print("{drum.fit_voice(3)}")  // .x...x....x..
+  if rhythm.next_hit(1_000_000_000_000) is some(step) { Console.print("{step}") }  // 1000000000002
+
+  bell = Rhythm(3, 13).pattern()
+  moved = bell.rotated(bell.suggest_rotation([drum]))
+  Console.print("{count_clashes([drum, bell])} to {count_clashes([drum, moved])}")  // 1 to 0
+
+  match Pattern.parse("x.xx.xx.").recognize() {
+    :even(found) => Console.print("{found}")  // 5 in 8, rotated by 6
+    :uneven(found) => Console.print("compare steps {found.fuller.start} and {found.emptier.start}")
+  }
+}
+```
+
+demo/main.stet is a longer tour. Build it with `stet build demo/main.stet -o tmp/demo`, and run `tmp/demo`.
+
+## The calls
+Steps count from 0, and a cycle repeats in both directions, so every Int is a step. A positive rotation moves hits later. A request that can't be met, such as 9 hits in 8 steps, fails with a `Problem` that says why.
+
+A `Rhythm` is just its `hits`, `steps` and `rotation`, so it can be as long as an Int allows. A `Pattern` has a cell for each step, so it can hold any cycle that fits in memory.
+
+| Call | What it returns |
+|-|-|
+| `Rhythm(hits, steps, rotation = 0)` | A basic rhythm. Unless it's silent, it has a hit on step `rotation`. |
+| `rhythm.pattern()`, `Pattern.parse(text)`, `Pattern(cells)` | A pattern. In text, a hit is `x`, `X` or `1`, and a rest is `.`, `-` or `0`. |
+| `is_hit(step)`, `next_hit(from)`, on either | Whether a step is a hit, and the first hit on or after a step, which is none for silence. |
+| `pattern.steps()`, `hits()`, `cells` | Its length, its number of hits, and a Bool for each step. |
+| `pattern.rotated(rotation)`, `gaps()`, `merged(other)` | The pattern moved, its rests, and the hits of two equally long patterns together. |
+| `pattern.accents(count, rotation = 0)` | That many of its hits, picked evenly. The rotation counts hits. |
+| `pattern.accent_levels(counts)` | Nested accents, as a level for each step: 0 for a rest, 1 for a plain hit, and one more for each accent. |
+| `pattern.fit_voice(hits, rotation = 0)` | A voice that's spread evenly over its rests. The rotation counts rests. |
+| `pattern.fit_voices(counts)` | Several voices, each in the gaps left by those before it. |
+| `shared_cycle(voices)` | The number of steps until voices of any lengths line up again. |
+| `count_clashes(voices)` | How often, in that time, a pair of them hit on one step. |
+| `pattern.suggest_rotation(others)` | The rotation that clashes least with the others. In a tie it's the smallest move, and later before earlier. |
+| `suggest_rotations(voices)` | `rotations` for a whole group, and the rotated `voices`. The first stays put, and the others move until no single move helps, which isn't always the best possible. |
+| `pattern.recognize()` | `:even(rhythm)` with the smallest rotation that fits, or `:uneven(imbalance)` with the shortest two stretches that differ by two hits or more. |
+
+A rhythm's `is_hit` and `next_hit` take constant time. Suggesting a rotation takes time in proportion to steps × hits, which is about five seconds for 50,000 hits in 100,000 steps. The other calls on a pattern are linear in its length. Nothing walks through a shared cycle, but its length has to fit in an Int.
+
+## What's proved
+- A rhythm's cycle has exactly the requested hits, and any two equally long stretches of it differ by at most one hit. Its pattern has the same hits on the same steps.
+- The next hit is a hit, and none is skipped on the way, from any step.
+- Accents fall only on hits, and each layer has the requested number. With the rests left out, the result of `accents` is a basic rhythm.
+- Fitted voices have the requested hits, and share no step with the pattern or with each other. With the taken steps left out, the result of `fit_voice` is a basic rhythm.
+- Rhythms, accents and voices are refused only if their counts are impossible.
+- `count_clashes` gives what a walk through every step of the shared cycle would.
+- A suggested rotation never clashes more than the original, or than any other rotation. A group's suggested rotations never clash more than the originals, and the search for them ends.
+- A pattern that's called even is exactly the reported rhythm. One that's called uneven really has the two reported stretches.
+
+## What's only tested
+- Reading and printing patterns, and which `Problem` a refusal gives.
+- That an unrotated rhythm starts on a hit, with each later one on its exact time or the first step after it.
+- That `accent_levels` and `fit_voices` spread each layer evenly.
+- How rotations that tie are chosen, and that `suggest_rotations` goes on until no single move helps.
+- That `recognize` gives the smallest rotation and the shortest stretches. It's compared with a plain search on every pattern of up to 12 steps.
+
+Apart from in `next_hit` and a rhythm's `is_hit`, which are proved never to panic, some indexes and sums are checked at run time.
