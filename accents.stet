@@ -53,10 +53,6 @@ pub fn Pattern.accent_levels(self, counts: [Int]) -> List<Int> fails Problem {
   var levels = @cells.map(cell => Int(cell)), strongest = self
   for depth, count in counts {
     invariant levels.size == @steps() and strongest.steps() == @steps()
-    invariant strongest.hits() == if depth == 0 { @hits() } else { counts[depth - 1] }
-    invariant every done in 0..depth {
-      0 <= counts[done] <= if done == 0 { @hits() } else { counts[done - 1] }
-    }
 
     invariant every at in 0..@steps() {
       0 <= levels[at] <= depth + 1

@@ -11,17 +11,13 @@ pub fn shared_cycle(voices: [Pattern]) -> Int fails Problem {
 
   var cycle = 1
   for index, voice in voices {
-    invariant line_up_after(voices[..index], cycle)
-    invariant every span: Int {
+    // The cycle suits the voices so far, and divides every span that suits them all.
+    invariant line_up_after(voices[..index], cycle) and every span: Int {
       if line_up_after(voices, span) { span % cycle == 0 }
     }
 
     common = cycle.gcd(voice.steps())
     laps = voice.steps() / common
-    proof least_multiple_divides(cycle, voice.steps(), common)
-    prove every earlier in voices[..index] { cycle * laps % earlier.cells.size == 0 } by {
-      multiple_of_multiple(cycle * laps, cycle, earlier.cells.size)
-    }
 
     prove every span: Int {
       if line_up_after(voices, span) { span % (cycle * laps) == 0 and span >= cycle * laps }
@@ -64,12 +60,9 @@ fn count_clashes_with(voice: Pattern, others: [Pattern], span: Int) -> i128 {
   costs = step_costs(voice.steps(), others, span)
   var total = i128(0)
   for step, is_hit in voice.cells {
-    invariant total == cost_of_hits(voice, step, 0, others, span / voice.cells.size)
-
     if is_hit { total += costs[step] }
   }
 
-  proof unrotated(voice)
   proof costs_add_up(voice, 0, voice, others, span)
   total
 }
@@ -84,11 +77,8 @@ fn step_costs(steps: Size, others: [Pattern], span: Int) -> List<i128> {
   }
 
   var costs = List.filled(steps, i128(0))
-  for index, other in others {
+  for other in others {
     invariant costs.size == steps
-    invariant every step in 0..steps {
-      costs[step] == cost_of_step(others[..index], step, steps, span / steps)
-    }
 
     // These two line up after `laps` of the voice, and that repeats to fill the span. Steps that
     // are `common` apart meet the same cells of the other, so only the first few need counting.
@@ -115,8 +105,6 @@ fn count_meetings(other: Pattern, first: Int, stride: Int, laps: Int) -> Int {
 
   var count = 0
   for lap in 0..laps {
-    invariant count == meetings(other, first, stride, lap)
-
     if other.is_hit(first + lap * stride) { count += 1 }
   }
 

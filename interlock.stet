@@ -32,7 +32,6 @@ pub fn Pattern.fit_voices(self, counts: [Int]) -> List<Pattern> fails Problem {
   for index, count in counts {
     invariant voices.size == index and @is_within(taken)
     invariant taken.hits() == @hits() + counts[..index].sum()
-    invariant every done in 0..index { counts[done] >= 0 }
     invariant every done, voice in voices {
       voice.hits() == counts[done]
         and voice.is_within(taken)

@@ -89,9 +89,7 @@ pub fn Pattern.rotated(self, rotation: Int) -> Pattern {
 
   split = @steps() - rotation.floor_mod(@steps())
   rotated = Pattern { cells: @cells[split..] + @cells[..split] }
-  prove every at in 0..@cells.size { rotated.cells[at] == @sounds(at - rotation) } by {
-    rotated_position(at, rotation, @cells.size)
-  }
+  prove every at in 0..@cells.size { rotated.cells[at] == @sounds(at - rotation) }
 
   rotated
 }

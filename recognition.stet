@@ -39,8 +39,6 @@ pub fn Pattern.recognize(self) -> Recognition {
   }
 
   known = Run { after: behind, length: (ahead - behind).floor_mod(@steps()) }
-  proof position_is(ahead, @steps(), 0, ahead)
-  proof position_is(behind, @steps(), 0, behind)
   proof position_moves(ahead - behind, behind, @steps())
   crowded = @shorten(known, leads, sign: 1)
   shortest = @shorten(crowded, leads, sign: -1)
@@ -97,7 +95,6 @@ fn Pattern.leads(self) -> List<i128> {
     invariant every done in 0..step { leads[done] == @lead(done) }
 
     proof lead_advances(self, step)
-    proof position_is(step, @steps(), 0, step)
     lead += (if is_hit { @steps() } else { 0 }) - hits
     leads.push(lead)
   }
@@ -119,8 +116,6 @@ fn Pattern.extremes(self, length: Int) -> Imbalance {
   var fuller = Stretch { start: 0, hits }, emptier = fuller
   for start in 1..@steps() {
     invariant hits == @hits_in(start - 1, length)
-    invariant fuller.is_found_in(self, length) and emptier.is_found_in(self, length)
-    invariant every done in 0..start { emptier.hits <= @hits_in(done, length) <= fuller.hits }
 
     proof stretch_slides(self, start - 1, length)
     hits += Int(@is_hit(start - 1 + length)) - Int(@is_hit(start - 1))

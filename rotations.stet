@@ -18,7 +18,6 @@ pub fn Pattern.suggest_rotation(self, others: [Pattern]) -> Int fails Problem {
 
   span = shared_cycle([self] + others)
   clashes = clashes_by_rotation(self, others, span)
-  proof unrotated(self)
   quietest_rotation(clashes)
 }
 
@@ -41,16 +40,13 @@ pub fn suggest_rotations(voices: [Pattern]) -> Arrangement fails Problem {
 
   span = shared_cycle(voices)
   var arrangement = Arrangement { rotations: List.filled(voices.size, 0), voices }
-  prove every voice in voices { voice.is_rotation_of(voice, 0) } by { unrotated(voice) }
   loop {
     invariant arrangement.rearranges(voices)
-    invariant clashes_among(arrangement.voices, span) <= clashes_among(voices, span)
     decreases clashes_among(arrangement.voices, span)
 
     spec before = clashes_among(arrangement.voices, span)
     var has_moved = false
     for index in 1..voices.size {
-      invariant arrangement.rearranges(voices)
       invariant clashes_among(arrangement.voices, span) <= before - Int(has_moved)
 
       if arrangement.improve(voices, index, span) { has_moved = true }
@@ -115,21 +111,12 @@ fn clashes_by_rotation(voice: Pattern, others: [Pattern], span: Int) -> List<i12
 
   var totals = List.filled(steps, i128(0))
   for step, is_hit in voice.cells {
-    invariant totals.size == steps
     invariant every rotation in 0..steps {
       totals[rotation] == cost_of_hits(voice, step, rotation, others, laps)
     }
 
     if not is_hit { continue }
-    for rotation in 0..steps {
-      invariant totals.size == steps
-      invariant every at in 0..steps {
-        totals[at]
-          == cost_of_hits(voice, if at < rotation { step + 1 } else { step }, at, others, laps)
-      }
-
-      totals[rotation] += costs[step + rotation]
-    }
+    for rotation in 0..steps { totals[rotation] += costs[step + rotation] }
   }
 
   prove every rotation: Int {
@@ -156,9 +143,6 @@ fn quietest_rotation(clashes: [i128]) -> Int {
   for distance in 1..steps / 2 + 1 {
     invariant -steps < best < steps
       and fewest == clashes[if best < 0 { steps + best } else { best }]
-    invariant every at in 0..steps {
-      if at < distance or at > steps - distance { fewest <= clashes[at] }
-    }
 
     if clashes[distance] < fewest { (best, fewest) = (distance, clashes[distance]) }
     if clashes[steps - distance] < fewest {

@@ -44,8 +44,6 @@ spec fn overlap(voice: Pattern, rotation: Int, other: Pattern, start: Int, lengt
 proof fn repeats_after(pattern: Pattern, step: Int, span: Int) {
   require span >= 0, span % pattern.cells.size == 0
   claim pattern.sounds(step + span) == pattern.sounds(step)
-
-  position_repeats(step, span / pattern.cells.size, pattern.cells.size)
 }
 
 proof fn meetings_join(other: Pattern, step: Int, stride: Int, first: Int, second: Int) {
@@ -62,10 +60,7 @@ proof fn meetings_repeat(other: Pattern, step: Int, stride: Int, laps: Int, cycl
   claim meetings(other, step + cycles * other.cells.size, stride, laps)
     == meetings(other, step, stride, laps)
 
-  if laps > 0 {
-    meetings_repeat(other, step, stride, laps - 1, cycles)
-    position_repeats(step + (laps - 1) * stride, cycles, other.cells.size)
-  }
+  if laps > 0 { meetings_repeat(other, step, stride, laps - 1, cycles) }
 }
 
 // If the laps end with the two voices lined up, it doesn't matter which lap comes first.
@@ -79,7 +74,6 @@ proof fn meetings_slide(other: Pattern, step: Int, stride: Int, laps: Int, skipp
     meetings_slide(other, step, stride, laps, if skipped > 0 { skipped - 1 } else { skipped + 1 })
     from = step + (if skipped > 0 { skipped - 1 } else { skipped }) * stride
     meetings_join(other, from, stride, 1, laps)
-    meetings_join(other, from, stride, laps, 1)
     repeats_after(other, from, stride * laps)
   }
 }
@@ -107,10 +101,8 @@ proof fn meetings_fold(other: Pattern, step: Int, stride: Int, span: Int, common
       * (span / stride / (other.cells.size / common))
 
   laps = other.cells.size / common
-  least_multiple_divides(stride, other.cells.size, common)
   common_multiple_is_multiple(span, stride, other.cells.size, common)
   meetings_scale(other, step, stride, laps, span / stride / laps)
-  prove span / stride / laps * laps == span / stride
 
   gcd_is_a_mix(stride, other.cells.size, common)
   mix = gcd_mix(stride, other.cells.size, common)
@@ -149,7 +141,6 @@ proof fn overlap_slides(voice: Pattern, rotation: Int, other: Pattern, start: In
   if start > 0 {
     overlap_slides(voice, rotation, other, start - 1, span)
     overlaps_join(voice, rotation, other, start - 1, 1, span)
-    overlaps_join(voice, rotation, other, start - 1, span, 1)
     repeats_after(voice, start - 1 - rotation, span)
     repeats_after(other, start - 1, span)
   }
@@ -169,7 +160,6 @@ proof fn clashes_are_overlap(
   if span > 0 {
     clashes_are_overlap(voice, rotation, rotated, other, span - 1)
     position_moves(span - 1, -rotation, voice.cells.size)
-    prove rotated.sounds(span - 1) == voice.sounds(span - 1 - rotation)
   }
 }
 
@@ -197,10 +187,7 @@ proof fn lap_adds_cost(voice: Pattern, length: Int, rotation: Int, other: Patter
     == cost_of_hits(voice, length, rotation, [other], laps)
       + overlap(voice, rotation, other, rotation + laps * voice.cells.size, length)
 
-  if length > 0 {
-    lap_adds_cost(voice, length - 1, rotation, other, laps)
-    position_is(laps * voice.cells.size + length - 1, voice.cells.size, laps, length - 1)
-  }
+  if length > 0 { lap_adds_cost(voice, length - 1, rotation, other, laps) }
 }
 
 proof fn nothing_costs_nothing(
@@ -249,8 +236,6 @@ proof fn costs_add_up(
     clashes_are_overlap(voice, rotation, rotated, last, span)
     overlap_slides(voice, rotation, last, rotation, span)
     overlap_is_cost(voice, rotation, last, laps)
-  } else {
-    nothing_costs_nothing(voice, voice.cells.size, rotation, others, laps)
   }
 }
 
@@ -260,7 +245,6 @@ proof fn cost_repeats(others: [Pattern], step: Int, stride: Int, span: Int) {
     == cost_of_step(others, step, stride, span / stride)
 
   laps = span / stride
-  prove stride * laps == span
   prove every other in others {
     meetings(other, step + stride, stride, laps) == meetings(other, step, stride, laps)
   } by {
@@ -287,7 +271,5 @@ proof fn one_voice_and_the_rest(voices: [Pattern], index: Int, span: Int) {
     prove earlier == earlier[..index] + [voices[index]] + earlier[index + 1..]
     prove clashes_with(last, earlier, span)
       == clashes_with(last, middle, span) + clashes_between(last, voices[index], span)
-  } else {
-    prove rest == earlier
   }
 }

@@ -27,25 +27,13 @@ spec fn bezout(a: Int, b: Int) -> Mix {
 
 spec fn mixed(mix: Mix, a: Int, b: Int) -> Int { mix.first * a + mix.second * b }
 
-proof fn multiple_of_multiple(large: Int, middle: Int, small: Int) {
-  require large >= 0, middle > 0, small > 0, large % middle == 0, middle % small == 0
-  claim large % small == 0
-
-  division_is_unique(large, small, large / middle * (middle / small), 0)
-}
-
 proof fn bezout_divides(a: Int, b: Int) {
   require a > 0, b >= 0
   decreases b
   claim mixed(bezout(a, b), a, b) > 0
   claim a % mixed(bezout(a, b), a, b) == 0 and b % mixed(bezout(a, b), a, b) == 0
 
-  if b > 0 {
-    bezout_divides(b, a % b)
-    divisor = mixed(bezout(b, a % b), b, a % b)
-    prove mixed(bezout(a, b), a, b) == divisor
-    division_is_unique(a, divisor, a / b * (b / divisor) + a % b / divisor, 0)
-  }
+  if b > 0 { bezout_divides(b, a % b) }
 }
 
 // The greatest common divisor of two numbers is a mix of them.
@@ -60,19 +48,6 @@ proof fn gcd_is_a_mix(a: Int, b: Int, common: Int) {
   claim mixed(gcd_mix(a, b, common), a, b) == common
 
   bezout_divides(a, b)
-  divisor = mixed(bezout(a, b), a, b)
-  prove divisor <= a
-  prove common % divisor == 0
-  prove common == common / divisor * divisor
-}
-
-proof fn least_multiple_divides(a: Int, b: Int, common: Int) {
-  require is_gcd(a, b, common)
-  claim b / common > 0 and a * (b / common) > 0
-  claim a * (b / common) % a == 0 and a * (b / common) % b == 0
-
-  division_is_unique(a * (b / common), a, b / common, 0)
-  division_is_unique(a * (b / common), b, a / common, 0)
 }
 
 // Every common multiple is a multiple of the least one.
@@ -84,9 +59,5 @@ proof fn common_multiple_is_multiple(span: Int, a: Int, b: Int, common: Int) {
   gcd_is_a_mix(a, b, common)
   mix = gcd_mix(a, b, common)
   repeats = mix.first * (span / b) + mix.second * (span / a)
-  prove span / a * a == span and span / b * b == span and b / common * common == b
-  prove span / a * common == repeats * b
   prove span / a == repeats * (b / common)
-  division_is_unique(span / a, b / common, repeats, 0)
-  division_is_unique(span, a * (b / common), repeats, 0)
 }

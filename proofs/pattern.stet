@@ -7,10 +7,7 @@ proof fn first_cycle_is_the_cells(pattern: Pattern, length: Int) {
   decreases length
   claim pattern.hits_in(0, length) == pattern.cells[..length].count(cell => cell)
 
-  if length > 0 {
-    first_cycle_is_the_cells(pattern, length - 1)
-    position_is(length - 1, pattern.cells.size, 0, length - 1)
-  }
+  if length > 0 { first_cycle_is_the_cells(pattern, length - 1) }
 }
 
 // A pattern that agrees with a rhythm for one cycle agrees with it forever.
@@ -19,7 +16,6 @@ proof fn agrees_forever(rhythm: Rhythm, pattern: Pattern, step: Int) {
   require every at in 0..rhythm.steps { pattern.cells[at] == rhythm.sounds(at) }
   claim pattern.sounds(step) == rhythm.sounds(step)
 
-  step_splits(step, rhythm.steps)
   rhythm_repeats(rhythm, step.floor_mod(rhythm.steps), step.floor_div(rhythm.steps))
 }
 
@@ -31,11 +27,6 @@ proof fn written_out(rhythm: Rhythm, pattern: Pattern) {
     agrees_forever(rhythm, pattern, step)
   }
 
-  prove every step in 0..rhythm.steps { pattern.sounds(step) == rhythm.sounds(step) } by {
-    agrees_forever(rhythm, pattern, step)
-  }
-
-  first_cycle_is_the_cells(pattern, rhythm.steps)
   cycle_has_its_hits(rhythm, 0)
   count_same(range_list(0, rhythm.steps), step => pattern.sounds(step), step => rhythm.sounds(step))
 }
@@ -44,8 +35,6 @@ proof fn stretches_join(pattern: Pattern, start: Int, first: Int, second: Int) {
   require first >= 0, second >= 0
   claim pattern.hits_in(start, first + second)
     == pattern.hits_in(start, first) + pattern.hits_in(start + first, second)
-
-  range_list_join(start, start + first, start + first + second)
 }
 
 proof fn stretch_slides(pattern: Pattern, start: Int, length: Int) {
@@ -54,16 +43,12 @@ proof fn stretch_slides(pattern: Pattern, start: Int, length: Int) {
     == pattern.hits_in(start, length)
       + Int(pattern.sounds(start + length))
       - Int(pattern.sounds(start))
-
-  stretches_join(pattern, start, 1, length)
-  stretches_join(pattern, start, length, 1)
 }
 
 // Sliding a whole cycle along by one step drops a cell and picks the same one up again.
 proof fn cycle_slides(pattern: Pattern, start: Int) {
   claim pattern.hits_in(start + 1, pattern.cells.size) == pattern.hits_in(start, pattern.cells.size)
 
-  stretch_slides(pattern, start, pattern.cells.size)
   position_repeats(start, 1, pattern.cells.size)
 }
 
@@ -71,14 +56,11 @@ proof fn any_cycle_has_the_hits(pattern: Pattern, start: Int) {
   decreases max(start, -start)
   claim pattern.hits_in(start, pattern.cells.size) == pattern.hits()
 
-  if start == 0 {
-    first_cycle_is_the_cells(pattern, pattern.cells.size)
-  } else if start > 0 {
+  if start > 0 {
     any_cycle_has_the_hits(pattern, start - 1)
     cycle_slides(pattern, start - 1)
-  } else {
+  } else if start < 0 {
     any_cycle_has_the_hits(pattern, start + 1)
-    cycle_slides(pattern, start)
   }
 }
 
@@ -102,24 +84,8 @@ proof fn separate_hits_add(a: [Bool], b: [Bool], either: [Bool]) {
   }
 }
 
-proof fn unrotated(pattern: Pattern) {
-  claim pattern.is_rotation_of(pattern, 0)
-
-  prove every at in 0..pattern.cells.size { pattern.sounds(at) == pattern.cells[at] } by {
-    position_is(at, pattern.cells.size, 0, at)
-  }
-}
-
 proof fn rotation_wraps(pattern: Pattern, rotation: Int, rotated: Pattern) {
   claim if rotated.is_rotation_of(pattern, rotation) {
     rotated.is_rotation_of(pattern, rotation.floor_mod(pattern.cells.size))
-  }
-
-  steps = pattern.cells.size
-  step_splits(rotation, steps)
-  prove every at in 0..steps {
-    pattern.sounds(at - rotation) == pattern.sounds(at - rotation.floor_mod(steps))
-  } by {
-    position_repeats(at - rotation, rotation.floor_div(steps), steps)
   }
 }

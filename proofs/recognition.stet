@@ -17,12 +17,7 @@ spec fn Pattern.is_lopsided(self, after: Int, length: Int) -> Bool {
   0 < length < @cells.size and (gain >= @cells.size or -gain >= @cells.size)
 }
 
-proof fn last_lead_is_zero(pattern: Pattern) {
-  claim pattern.lead(-1) == 0
-
-  position_is(-1, pattern.cells.size, -1, pattern.cells.size - 1)
-  any_cycle_has_the_hits(pattern, 0)
-}
+proof fn last_lead_is_zero(pattern: Pattern) { claim pattern.lead(-1) == 0 }
 
 proof fn lead_advances(pattern: Pattern, step: Int) {
   claim pattern.lead(step)
@@ -35,11 +30,7 @@ proof fn lead_advances(pattern: Pattern, step: Int) {
   position_moves(step, -1, steps)
   position_is(position, steps, 0, position)
   stretches_join(pattern, 0, position, 1)
-  if position == 0 {
-    last_lead_is_zero(pattern)
-  } else {
-    position_is(position - 1, steps, 0, position - 1)
-  }
+  if position == 0 { last_lead_is_zero(pattern) }
 }
 
 // What the lead gains over a stretch is how far that stretch is above its exact share.
@@ -69,7 +60,6 @@ proof fn phase_is_lag(pattern: Pattern, rhythm: Rhythm, step: Int) {
   claim rhythm.phase_at(step) == pattern.lead(rhythm.rotation) - pattern.lead(step)
 
   at = step.floor_mod(rhythm.steps)
-  step_splits(step, rhythm.steps)
   rhythm_repeats(rhythm, at, step.floor_div(rhythm.steps))
   position_is(at, rhythm.steps, 0, at)
   position_is(rhythm.rotation, rhythm.steps, 0, rhythm.rotation)
@@ -85,9 +75,9 @@ proof fn close_leads_are_even(pattern: Pattern, rhythm: Rhythm, step: Int) {
   require leads_are_close(pattern, rhythm)
   claim rhythm.sounds(step) == pattern.sounds(step)
 
-  phase_is_lag(pattern, rhythm, step - 1)
+  // The phase mirrors the lead before and after this step, so both must jump here or neither.
   phase_is_lag(pattern, rhythm, step)
-  phase_advances(rhythm, step)
+  phase_is_lag(pattern, rhythm, step - 1)
   lead_advances(pattern, step)
 }
 
@@ -108,7 +98,6 @@ proof fn gain_is_bounded(pattern: Pattern, after: Int, length: Int, fewest: Int,
   position_moves(after + 1, length - 1, steps)
   lead_gains(pattern, start - 1, length)
   scaling_keeps_order(fewest, pattern.hits_in(start, length), steps)
-  scaling_keeps_order(pattern.hits_in(start, length), most, steps)
 }
 
 // If the stretches were all within one hit of a lopsided one, none could make up for it, so laying
@@ -127,6 +116,8 @@ proof fn lead_never_returns(pattern: Pattern, after: Int, length: Int, fewest: I
   if count > 1 {
     lead_never_returns(pattern, after, length, fewest, count - 1)
     gain_is_bounded(pattern, after, length, fewest, fewest + 1)
+
+    // The newest stretch is within one hit of the first, so it can't pull the other way.
     gain_is_bounded(pattern, after + (count - 1) * length, length, fewest, fewest + 1)
   }
 }

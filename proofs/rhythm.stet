@@ -8,12 +8,9 @@ proof fn phase_advances(rhythm: Rhythm, step: Int) {
     == rhythm.phase_at(step - 1) + rhythm.hits - if rhythm.sounds(step) { rhythm.steps } else { 0 }
 
   before = (step - 1 - rhythm.rotation) * rhythm.hits
-  step_splits(before, rhythm.steps)
   cycles = before.floor_div(rhythm.steps)
   gained = rhythm.phase_at(step - 1) + rhythm.hits
-  if gained < rhythm.steps {
-    position_is((step - rhythm.rotation) * rhythm.hits, rhythm.steps, cycles, gained)
-  } else {
+  if gained >= rhythm.steps {
     position_is(
       (step - rhythm.rotation) * rhythm.hits,
       rhythm.steps,
@@ -36,18 +33,6 @@ proof fn stretch_has_its_share(rhythm: Rhythm, start: Int, length: Int) {
   }
 }
 
-// After a rest, the phase climbs steadily until it wraps.
-proof fn phase_climbs(rhythm: Rhythm, from: Int, wait: Int) {
-  require wait >= 0, rhythm.phase_at(from) + wait * rhythm.hits < rhythm.steps
-  decreases wait
-  claim rhythm.phase_at(from + wait) == rhythm.phase_at(from) + wait * rhythm.hits
-
-  if wait > 0 {
-    phase_climbs(rhythm, from, wait - 1)
-    phase_advances(rhythm, from + wait)
-  }
-}
-
 proof fn waits_for_the_wrap(rhythm: Rhythm, from: Int, wait: Int) {
   require rhythm.hits > 0
   require if rhythm.sounds(from) {
@@ -58,26 +43,8 @@ proof fn waits_for_the_wrap(rhythm: Rhythm, from: Int, wait: Int) {
 
   claim wait >= 0 and rhythm.sounds(from + wait)
   claim every step in from..from + wait { not rhythm.sounds(step) }
-
-  if not rhythm.sounds(from) {
-    phase_climbs(rhythm, from, wait - 1)
-    phase_advances(rhythm, from + wait)
-    prove every step in from..from + wait { not rhythm.sounds(step) } by {
-      scaling_keeps_order(step - from, wait - 1, rhythm.hits)
-      phase_climbs(rhythm, from, step - from)
-    }
-  }
 }
 
 proof fn rhythm_repeats(rhythm: Rhythm, step: Int, cycles: Int) {
   claim rhythm.phase_at(step + cycles * rhythm.steps) == rhythm.phase_at(step)
-
-  gained = (step - rhythm.rotation) * rhythm.hits
-  step_splits(gained, rhythm.steps)
-  position_is(
-    (step + cycles * rhythm.steps - rhythm.rotation) * rhythm.hits,
-    rhythm.steps,
-    gained.floor_div(rhythm.steps) + cycles * rhythm.hits,
-    rhythm.phase_at(step),
-  )
 }
