@@ -58,14 +58,14 @@ A rhythm's `is_hit` and `next_hit` take constant time. Suggesting a rotation tak
 - Fitted voices have the requested hits, and share no step with the pattern or with each other. With the taken steps left out, the result of `fit_voice` is a basic rhythm.
 - Rhythms, accents and voices are refused only if their counts are impossible.
 - `count_clashes` gives what a walk through every step of the shared cycle would.
-- A suggested rotation never clashes more than the original, or than any other rotation. A group's suggested rotations never clash more than the originals, and the search for them ends.
+- A suggested rotation never clashes more than the original, or than any other rotation. A group's suggested rotations never clash more than the originals. The search for them ends, and only when rotating any one voice after the first wouldn't reduce the group's clashes.
 - A pattern that's called even is exactly the reported rhythm. One that's called uneven really has the two reported stretches.
 
 ## What's only tested
 - Reading and printing patterns, and which `Problem` a refusal gives.
 - That an unrotated rhythm starts on a hit, with each later one on its exact time or the first step after it.
 - That `accent_levels` and `fit_voices` spread each layer evenly.
-- How rotations that tie are chosen, and that `suggest_rotations` goes on until no single move helps.
+- How rotations that tie are chosen.
 - That `recognize` gives the smallest rotation and the shortest stretches. It's compared with a plain search on every pattern of up to 12 steps.
 
 Apart from in `next_hit` and a rhythm's `is_hit`, which are proved never to panic, some indexes and sums are checked at run time.

@@ -36,6 +36,11 @@ pub fn suggest_rotations(voices: [Pattern]) -> Arrangement fails Problem {
     clashes_among(result.voices, span) <= clashes_among(voices, span)
   }
 
+  // No voice after the first has a move left that would help.
+  claim if succeeds and shared_cycle(voices) returns span {
+    every index in 1..voices.size { is_settled(result.voices, index, voices[index], span) }
+  }
+
   claim terminates
 
   span = shared_cycle(voices)
@@ -48,6 +53,8 @@ pub fn suggest_rotations(voices: [Pattern]) -> Arrangement fails Problem {
     var has_moved = false
     for index in 1..voices.size {
       invariant clashes_among(arrangement.voices, span) <= before - Int(has_moved)
+      invariant has_moved
+        or every done in 1..index { is_settled(arrangement.voices, done, voices[done], span) }
 
       if arrangement.improve(voices, index, span) { has_moved = true }
     }
@@ -63,13 +70,19 @@ fn Arrangement.improve(edit self, originals: [Pattern], index: Int, span: Int) -
     and line_up_after(originals, span)
   claim @rearranges(originals)
   claim clashes_among(@voices, span) <= clashes_among(old @voices, span) - Int(result)
+  claim if not result {
+    identical(self, old self) and is_settled(@voices, index, originals[index], span)
+  }
 
   voice = originals[index]
   others = @voices[..index] + @voices[index + 1..]
   clashes = clashes_by_rotation(voice, others, span)
   best = quietest_rotation(clashes)
   now = @rotations[index]
-  if clashes[best.floor_mod(clashes.size)] >= clashes[now.floor_mod(clashes.size)] { return false }
+  if clashes[best.floor_mod(clashes.size)] >= clashes[now.floor_mod(clashes.size)] {
+    proof quietest_is_settled(@voices, index, voice, span)
+    return false
+  }
 
   proof one_voice_and_the_rest(@voices, index, span)
   @rotations[index] = best
@@ -87,6 +100,18 @@ pub spec fn Arrangement.rearranges(self, originals: [Pattern]) -> Bool {
     and every index in 0..originals.size {
       @voices[index].is_rotation_of(originals[index], @rotations[index])
     }
+}
+
+// No rotation of `original`, put in place of the voice at `index`, leaves the group fewer clashes.
+pub spec fn is_settled(voices: [Pattern], index: Int, original: Pattern, span: Int) -> Bool {
+  0 <= index < voices.size and every rotation: Int {
+    every moved: Pattern {
+      if moved.is_rotation_of(original, rotation) {
+        clashes_among(voices, span)
+          <= clashes_among(voices[..index] + [moved] + voices[index + 1..], span)
+      }
+    }
+  }
 }
 
 // Returns the voice's clashes with the others, for each rotation from 0 up to its length.

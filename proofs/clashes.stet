@@ -273,3 +273,45 @@ proof fn one_voice_and_the_rest(voices: [Pattern], index: Int, span: Int) {
       == clashes_with(last, middle, span) + clashes_between(last, voices[index], span)
   }
 }
+
+// Replacing one voice changes only that voice's clashes.
+proof fn one_voice_replaced(voices: [Pattern], index: Int, moved: Pattern, span: Int) {
+  require 0 <= index < voices.size
+
+  spec rest = voices[..index] + voices[index + 1..]
+  spec replaced = voices[..index] + [moved] + voices[index + 1..]
+  claim clashes_among(replaced, span) - clashes_among(voices, span)
+    == clashes_with(moved, rest, span) - clashes_with(voices[index], rest, span)
+
+  one_voice_and_the_rest(voices, index, span)
+  one_voice_and_the_rest(replaced, index, span)
+  prove replaced[..index] + replaced[index + 1..] == rest
+}
+
+// The rotation that's best for one voice is also the best that it can do for the group.
+proof fn quietest_is_settled(voices: [Pattern], index: Int, original: Pattern, span: Int) {
+  require 0 <= index < voices.size
+
+  spec rest = voices[..index] + voices[index + 1..]
+
+  require every rotation: Int {
+    every moved: Pattern {
+      if moved.is_rotation_of(original, rotation) {
+        clashes_with(voices[index], rest, span) <= clashes_with(moved, rest, span)
+      }
+    }
+  }
+
+  claim is_settled(voices, index, original, span)
+
+  prove every rotation: Int {
+    every moved: Pattern {
+      if moved.is_rotation_of(original, rotation) {
+        clashes_among(voices, span)
+          <= clashes_among(voices[..index] + [moved] + voices[index + 1..], span)
+      }
+    }
+  } by {
+    one_voice_replaced(voices, index, moved, span)
+  }
+}

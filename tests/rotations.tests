@@ -1,4 +1,5 @@
 import evenbeats { Pattern, Rhythm, count_clashes, suggest_rotations }
+import random
 import ./model { Band, Cells }
 
 fn suggested(voice: Str, others: [Str]) -> Int {
@@ -43,14 +44,20 @@ test "voices that all start on the beat are moved apart" {
   expect count_clashes(arrangement.voices) == 0
 }
 
-test "an arrangement is no worse, and no single move improves it" (band: Band) {
+test "a voice moves again if a later one has made room for it" {
+  arrangement = suggest_rotations([2, 1, 4].map(hits => Rhythm(hits, 8).pattern()))
+  expect arrangement.rotations == [0, 2, 1]
+  expect count_clashes(arrangement.voices) == 0
+}
+
+fn check_arrangement(band: [List<Bool>]) {
   arrangement = suggest_rotations(band.map(cells => Pattern(cells)))
   moved =
     List.filled_by(band.size, index => model.rotated(band[index], arrangement.rotations[index]))
   expect arrangement.voices.map(voice => voice.cells) == moved
 
   (_, clashes) = model.walk(moved)
-  expect clashes <= model.walk(band.map(cells => cells)).1
+  expect clashes <= model.walk(band).1
   for index in 1..band.size {
     for rotation in 0..band[index].size {
       var tried = copy moved
@@ -58,4 +65,17 @@ test "an arrangement is no worse, and no single move improves it" (band: Band) {
       expect model.walk(tried).1 >= clashes
     }
   }
+}
+
+test "an arrangement is no worse, and no single move improves it" (band: Band) {
+  check_arrangement(band.map(cells => cells))
+}
+
+// Small groups nearly always settle in one pass. These have the room and the voices to take more.
+test "no single move improves a group of five to twelve voices either" {
+  var rng = random.new(each(0..4))
+  check_arrangement(List.filled_by(each(5..=12), _ => {
+    steps = [8, 12, 24][rng.below(3)]
+    Rhythm(1 + rng.below(steps / 2), steps).pattern().cells
+  }))
 }
