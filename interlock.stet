@@ -28,6 +28,13 @@ pub fn Pattern.fit_voices(self, counts: [Int]) -> List<Pattern> fails Problem {
     }
   }
 
+  // Each voice is what `fit_voice` gives, unrotated, in the gaps that were left for it.
+  claim if succeeds {
+    every index, voice in result {
+      @merged_with(result[..index]).fit_voice(counts[index]) returns fitted and voice == fitted
+    }
+  }
+
   var voices = List<Pattern>(), taken = self
   for index, count in counts {
     invariant voices.size == index and @is_within(taken)
@@ -37,6 +44,11 @@ pub fn Pattern.fit_voices(self, counts: [Int]) -> List<Pattern> fails Problem {
         and voice.is_within(taken)
         and voice.interlocks_with(self)
         and every earlier in 0..done { voice.interlocks_with(voices[earlier]) }
+    }
+
+    invariant taken == @merged_with(voices)
+    invariant every done, voice in voices {
+      @merged_with(voices[..done]).fit_voice(counts[done]) returns fitted and voice == fitted
     }
 
     voice = taken.fit_voice(count)
@@ -75,4 +87,12 @@ pub fn Pattern.gaps(self) -> Pattern {
 pub spec fn Pattern.interlocks_with(self, other: Pattern) -> Bool {
   @cells.size == other.cells.size
     and every at in 0..@cells.size { not (@cells[at] and other.cells[at]) }
+}
+
+// The steps that this pattern and the voices have taken between them.
+pub spec fn Pattern.merged_with(self, voices: [Pattern]) -> Pattern {
+  Pattern {
+    cells: range_list(0, @cells.size)
+      .map(at => @cells[at] or voices.any(voice => voice.sounds(at))),
+  }
 }

@@ -40,16 +40,24 @@ test "no step is shared, and no hit is lost" (base: Pattern, counts: List<Count>
   }
 }
 
+fn check_spread(base: Pattern, counts: [Int]) {
+  var free = List.filled_by(base.steps(), step => step).filter(step => not base.is_hit(step))
+  for voice in base.fit_voices(counts) {
+    on_free_steps = Pattern(free.map(step => voice.is_hit(step)))
+    expect on_free_steps == Rhythm(voice.hits(), free.size).pattern()
+    free.retain(step => not voice.is_hit(step))
+  }
+}
+
 test "each voice is a basic rhythm on the steps that were still free" {
   base = Rhythm(5, 16).pattern()
   for first in 0..=10 {
-    for second in 0..=11 - first {
-      var free = List.filled_by(16, step => step).filter(step => not base.is_hit(step))
-      for voice in base.fit_voices([first, second]) {
-        on_free_steps = Pattern(free.map(step => voice.is_hit(step)))
-        expect on_free_steps == Rhythm(voice.hits(), free.size).pattern()
-        free.retain(step => not voice.is_hit(step))
-      }
-    }
+    for second in 0..=11 - first { check_spread(base, [first, second]) }
+  }
+}
+
+test "the last of many voices is spread as the first is" {
+  for hits in 0..=20 {
+    check_spread(Rhythm(hits, 64, 3).pattern(), [5, 3, 7, 2, 0, 4, 1, 6, 3, 2, 5, 3])
   }
 }
