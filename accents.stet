@@ -50,6 +50,14 @@ pub fn Pattern.accent_levels(self, counts: [Int]) -> List<Int> fails Problem {
     every depth, count in counts { steps_above(result, depth + 1) == count }
   }
 
+  // Each layer is what `accents` gives, unrotated, on the layer before.
+  claim if succeeds {
+    every depth, count in counts {
+      layer_above(result, depth).accents(count) returns picked
+        and layer_above(result, depth + 1) == picked
+    }
+  }
+
   var levels = @cells.map(cell => Int(cell)), strongest = self
   for depth, count in counts {
     invariant levels.size == @steps() and strongest.steps() == @steps()
@@ -61,7 +69,12 @@ pub fn Pattern.accent_levels(self, counts: [Int]) -> List<Int> fails Problem {
     }
 
     invariant every done in 0..depth { steps_above(levels, done + 1) == counts[done] }
+    invariant every done in 0..depth {
+      layer_above(levels, done).accents(counts[done]) returns picked
+        and layer_above(levels, done + 1) == picked
+    }
 
+    prove strongest == layer_above(levels, depth)
     strongest = strongest.accents(count)
     raised = List.filled_by(levels.size, at => levels[at] + Int(strongest.cells[at]))
     proof counts_agree(raised, strongest.cells, level => level > depth + 1, cell => cell)
@@ -71,6 +84,8 @@ pub fn Pattern.accent_levels(self, counts: [Int]) -> List<Int> fails Problem {
       counts_agree(raised, levels, level => level > done + 1, level => level > done + 1)
     }
 
+    prove strongest == layer_above(raised, depth + 1)
+    prove every done in 0..=depth { layer_above(raised, done) == layer_above(levels, done) }
     levels = raised
   }
 
@@ -92,3 +107,10 @@ pub spec fn Pattern.follows(self, rhythm: Rhythm, outer: Pattern) -> Bool {
 }
 
 pub spec fn steps_above(levels: [Int], floor: Int) -> Int { levels.count(level => level > floor) }
+
+// The steps whose level is above `floor`. Above 0 are the hits, and above 1 the first accents.
+pub spec fn layer_above(levels: [Int], floor: Int) -> Pattern {
+  require 1 <= levels.size <= 1 << 48
+
+  Pattern { cells: levels.map(level => level > floor) }
+}

@@ -47,3 +47,15 @@ test "the levels are what accenting the accents gives" {
     }
   }
 }
+
+test "the deepest of many layers is a basic rhythm on the layer before" {
+  counts = [34, 29, 23, 23, 17, 13, 11, 7, 5, 3, 2, 1, 0]
+  for hits in 34..=55 {
+    levels = Rhythm(hits, 55, 4).pattern().accent_levels(counts)
+    for depth, count in counts {
+      layer_before = levels.filter(level => level > depth)
+      picked = Pattern(layer_before.map(level => level > depth + 1))
+      expect picked == Rhythm(count, layer_before.size).pattern()
+    }
+  }
+}
