@@ -58,13 +58,14 @@ A rhythm's `is_hit` and `next_hit` take constant time. Suggesting a rotation tak
 - Fitted voices have the requested hits, and share no step with the pattern or with each other. With the taken steps left out, the result of `fit_voice` is a basic rhythm. Each of `fit_voices`' voices is what `fit_voice` gives in the gaps left by the pattern and the earlier voices.
 - Rhythms, accents and voices are refused only if their counts are impossible.
 - `count_clashes` gives what a walk through every step of the shared cycle would.
-- A suggested rotation never clashes more than the original, or than any other rotation. A group's suggested rotations never clash more than the originals. The search for them ends, and only when rotating any one voice after the first wouldn't reduce the group's clashes.
+- A suggested rotation never clashes more than the original, or than any other rotation. In a tie it's the smallest move, and later before earlier.
+- A group's suggested rotations never clash more than the originals, and are all 0 unless they clash less. The search for them ends, and only when rotating any one voice after the first wouldn't reduce the group's clashes.
 - A pattern that's called even is exactly the reported rhythm. One that's called uneven really has the two reported stretches.
 
 ## What's only tested
 - Reading and printing patterns, and which `Problem` a refusal gives.
 - That an unrotated rhythm starts on a hit, with each later one on its exact time or the first step after it.
-- How rotations that tie are chosen.
+- Which arrangement a group gets, if there are several that no single move improves.
 - That `recognize` gives the smallest rotation and the shortest stretches. It's compared with a plain search on every pattern of up to 12 steps.
 
 Apart from in `next_hit` and a rhythm's `is_hit`, which are proved never to panic, some indexes and sums are checked at run time.

@@ -16,9 +16,26 @@ pub fn Pattern.suggest_rotation(self, others: [Pattern]) -> Int fails Problem {
       }
   }
 
+  // Any rotation that's a smaller move, or the same move made later, clashes more.
+  claim if succeeds and shared_cycle([self] + others) returns span {
+    every rotation in -@steps()..=@steps() {
+      if wins_a_tie(rotation, result) {
+        clashes_with(@rotated(result), others, span)
+          < clashes_with(@rotated(rotation), others, span)
+      }
+    }
+  }
+
+  claim if succeeds { -@steps() < 2 * result <= @steps() }
+
   span = shared_cycle([self] + others)
   clashes = clashes_by_rotation(self, others, span)
   quietest_rotation(clashes)
+}
+
+// The rotation is a smaller move than its rival, or as large but later.
+pub spec fn wins_a_tie(rotation: Int, rival: Int) -> Bool {
+  rotation.abs() < rival.abs() or (rotation.abs() == rival.abs() and rotation > rival)
 }
 
 // A rotation for each voice, and the voices with those rotations made.
@@ -36,6 +53,12 @@ pub fn suggest_rotations(voices: [Pattern]) -> Arrangement fails Problem {
     clashes_among(result.voices, span) <= clashes_among(voices, span)
   }
 
+  // No voice is moved unless the group ends up with fewer clashes.
+  claim if succeeds and shared_cycle(voices) returns span {
+    result.rotations.all(rotation => rotation == 0)
+      or clashes_among(result.voices, span) < clashes_among(voices, span)
+  }
+
   // No voice after the first has a move left that would help.
   claim if succeeds and shared_cycle(voices) returns span {
     every index in 1..voices.size { is_settled(result.voices, index, voices[index], span) }
@@ -47,6 +70,8 @@ pub fn suggest_rotations(voices: [Pattern]) -> Arrangement fails Problem {
   var arrangement = Arrangement { rotations: List.filled(voices.size, 0), voices }
   loop {
     invariant arrangement.rearranges(voices)
+    invariant arrangement.rotations.all(rotation => rotation == 0)
+      or clashes_among(arrangement.voices, span) < clashes_among(voices, span)
     decreases clashes_among(arrangement.voices, span)
 
     spec before = clashes_among(arrangement.voices, span)
@@ -162,12 +187,27 @@ fn clashes_by_rotation(voice: Pattern, others: [Pattern], span: Int) -> List<i12
 fn quietest_rotation(clashes: [i128]) -> Int {
   require clashes.size > 0
   claim every count in clashes { clashes[result.floor_mod(clashes.size)] <= count }
+  claim -clashes.size < 2 * result <= clashes.size
+  claim every rotation: Int {
+    if wins_a_tie(rotation, result) {
+      clashes[result.floor_mod(clashes.size)] < clashes[rotation.floor_mod(clashes.size)]
+    }
+  }
 
   steps = clashes.size
   var best = 0, fewest = clashes[0]
   for distance in 1..steps / 2 + 1 {
     invariant -steps < best < steps
       and fewest == clashes[if best < 0 { steps + best } else { best }]
+    invariant -distance < best < distance and -steps < 2 * best <= steps
+    invariant every done in 0..distance {
+      fewest <= clashes[done] and (if wins_a_tie(done, best) { fewest < clashes[done] })
+    }
+
+    invariant every done in 1..distance {
+      fewest <= clashes[steps - done]
+        and (if wins_a_tie(-done, best) { fewest < clashes[steps - done] })
+    }
 
     if clashes[distance] < fewest { (best, fewest) = (distance, clashes[distance]) }
     if clashes[steps - distance] < fewest {
