@@ -53,6 +53,7 @@ A rhythm's `is_hit` and `next_hit` take constant time. Suggesting a rotation tak
 
 ## What's proved
 - A rhythm's cycle has exactly the requested hits, and any two equally long stretches of it differ by at most one hit. Its pattern has the same hits on the same steps.
+- Unless it's silent, a rhythm has a hit on step `rotation`. Each other hit is on its exact time from there, or the first step after it.
 - The next hit is a hit, and none is skipped on the way, from any step.
 - Accents fall only on hits, and each layer has the requested number. With the rests left out, the result of `accents` is a basic rhythm. Each layer of `accent_levels` is what `accents` gives on the layer before.
 - Fitted voices have the requested hits, and share no step with the pattern or with each other. With the taken steps left out, the result of `fit_voice` is a basic rhythm. Each of `fit_voices`' voices is what `fit_voice` gives in the gaps left by the pattern and the earlier voices.
@@ -64,7 +65,6 @@ A rhythm's `is_hit` and `next_hit` take constant time. Suggesting a rotation tak
 
 ## What's only tested
 - Reading and printing patterns, and which `Problem` a refusal gives.
-- That an unrotated rhythm starts on a hit, with each later one on its exact time or the first step after it.
 - Which arrangement a group gets, if there are several that no single move improves.
 - That `recognize` gives the smallest rotation and the shortest stretches. It's compared with a plain search on every pattern of up to 12 steps.
 

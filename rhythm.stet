@@ -89,3 +89,26 @@ pub proof fn stretches_are_even(rhythm: Rhythm, first: Int, second: Int, length:
   stretch_has_its_share(rhythm, first, length)
   stretch_has_its_share(rhythm, second, length)
 }
+
+// Where a hit belongs: on its exact time, or the first step after it. Hit 0 is on step `rotation`.
+pub spec fn Rhythm.step_of_hit(self, number: Int) -> Int {
+  require @hits > 0
+
+  @rotation + (number * @steps).ceil_div(@hits)
+}
+
+// `sounds` uses the same counter as the code, so these two say where the hits are without it.
+pub proof fn each_hit_is_on_time(rhythm: Rhythm, number: Int) {
+  require rhythm.hits > 0
+  claim rhythm.sounds(rhythm.step_of_hit(number))
+
+  gained = (rhythm.step_of_hit(number) - rhythm.rotation) * rhythm.hits
+  position_is(gained, rhythm.steps, number, gained - number * rhythm.steps)
+}
+
+pub proof fn no_other_step_is_a_hit(rhythm: Rhythm, step: Int) {
+  require rhythm.sounds(step)
+
+  spec last_due = ((step - rhythm.rotation) * rhythm.hits).floor_div(rhythm.steps)
+  claim rhythm.hits > 0 and step == rhythm.step_of_hit(last_due)
+}
