@@ -23,11 +23,28 @@ pub fn Pattern.recognize(self) -> Recognition {
       and every step: Int { rhythm.sounds(step) == @sounds(step) }
   }
 
+  // If any rhythm plays this pattern, it's recognized, and no smaller rotation would have fitted.
+  claim every other: Rhythm {
+    if other.plays(self) {
+      result is :even(rhythm) and rhythm.rotation <= other.rotation
+    }
+  }
+
   claim if result is :uneven(imbalance) { imbalance.is_found_in(self) }
 
   leads = @leads()
   ahead = leads.find_max_by(lead => lead) else panic("a pattern has at least one step")
   behind = leads.find_min_by(lead => lead) else panic("a pattern has at least one step")
+  prove every other: Rhythm {
+    if other.plays(self) {
+      leads[ahead] - leads[behind] < @steps() and ahead <= other.rotation
+    }
+  } by {
+    lead_mirrors_phase(self, other, ahead)
+    lead_mirrors_phase(self, other, behind)
+    lead_mirrors_phase(self, other, other.rotation)
+  }
+
   if leads[ahead] - leads[behind] < @steps() {
     // The hit that's furthest ahead is the one that's exactly on time, so the rhythm starts there.
     rhythm = Rhythm { hits: @hits(), steps: @steps(), rotation: ahead }
@@ -124,6 +141,11 @@ fn Pattern.extremes(self, length: Int) -> Imbalance {
   }
 
   Imbalance { length, fuller, emptier }
+}
+
+// One cycle of the rhythm is exactly the pattern.
+pub spec fn Rhythm.plays(self, pattern: Pattern) -> Bool {
+  @steps == pattern.cells.size and every at in 0..@steps { pattern.cells[at] == @sounds(at) }
 }
 
 pub spec fn Imbalance.is_found_in(self, pattern: Pattern) -> Bool {

@@ -81,6 +81,23 @@ proof fn close_leads_are_even(pattern: Pattern, rhythm: Rhythm, step: Int) {
   lead_advances(pattern, step)
 }
 
+// In a pattern that a rhythm plays, the lead falls by just as much as the phase rises.
+proof fn lead_mirrors_phase(pattern: Pattern, rhythm: Rhythm, step: Int) {
+  require rhythm.plays(pattern), step >= -1
+  decreases step + 1
+  claim pattern.lead(step) == rhythm.phase_at(-1) - rhythm.phase_at(step)
+
+  if step >= 0 {
+    lead_mirrors_phase(pattern, rhythm, step - 1)
+    written_out(rhythm, pattern)
+    agrees_forever(rhythm, pattern, step)
+    lead_advances(pattern, step)
+    phase_advances(rhythm, step)
+  } else {
+    last_lead_is_zero(pattern)
+  }
+}
+
 // Every stretch of this length has between `fewest` and `most` hits.
 spec fn Pattern.stays_between(self, length: Int, fewest: Int, most: Int) -> Bool {
   every start in 0..@cells.size { fewest <= @hits_in(start, length) <= most }
