@@ -62,11 +62,10 @@ A rhythm's `is_hit` and `next_hit` take constant time. Suggesting a rotation tak
 - A suggested rotation never clashes more than the original, or than any other rotation. In a tie it's the smallest move, and later before earlier.
 - A group's suggested rotations never clash more than the originals, and are all 0 unless they clash less. The search for them ends, and only when rotating any one voice after the first wouldn't reduce the group's clashes.
 - A pattern that's called even is exactly the reported rhythm. Every basic rhythm's pattern is called even, with the smallest rotation that fits.
-- A pattern that's called uneven really has the two reported stretches.
+- A pattern that's called uneven really has the two reported stretches, which differ by two hits or more. They're the first fullest and the first emptiest of their length, and no two shorter stretches differ by more than one hit.
 
 ## What's only tested
 - Reading and printing patterns, and which `Problem` a refusal gives.
 - Which arrangement a group gets, if there are several that no single move improves.
-- That `recognize` gives the shortest stretches. It's compared with a plain search on every pattern of up to 12 steps.
 
 Apart from in `next_hit` and a rhythm's `is_hit`, which are proved never to panic, some indexes and sums are checked at run time.

@@ -12,6 +12,7 @@ part proofs/pattern
 part proofs/multiples
 part proofs/clashes
 part proofs/recognition
+part proofs/runs
 
 // Why a request was refused.
 pub type Problem =

@@ -31,6 +31,12 @@ pub fn Pattern.recognize(self) -> Recognition {
   }
 
   claim if result is :uneven(imbalance) { imbalance.is_found_in(self) }
+  claim if result is :uneven(imbalance) { imbalance.has_first_extremes(self, @steps()) }
+
+  // No two shorter stretches would have shown it.
+  claim if result is :uneven(imbalance) {
+    every length in 0..imbalance.length { @is_even_at(length) }
+  }
 
   leads = @leads()
   ahead = leads.find_max_by(lead => lead) else panic("a pattern has at least one step")
@@ -63,6 +69,10 @@ pub fn Pattern.recognize(self) -> Recognition {
   proof lopsided_is_uneven(
     self, shortest.after, shortest.length, imbalance.emptier.hits, imbalance.fuller.hits,
   )
+  prove every length in 0..shortest.length { @is_even_at(length) } by {
+    steady_is_even(self, length, crowded.length, shortest.length)
+  }
+
   :uneven(imbalance)
 }
 
@@ -75,7 +85,8 @@ fn Pattern.shorten(self, known: Run, leads: [i128], sign: Int) -> Run {
   proved require (sign == 1 or sign == -1)
     and @has_leads(leads)
     and @is_lopsided(known.after, known.length)
-  claim @is_lopsided(result.after, result.length)
+  claim @is_lopsided(result.after, result.length) and result.length <= known.length
+  claim @has_no_shorter_run(sign, result.length, @steps() + known.length)
 
   steps = @steps()
   var shortest = known
@@ -84,17 +95,33 @@ fn Pattern.shorten(self, known: Run, leads: [i128], sign: Int) -> Run {
   // to back, since a later step with a lead as low is always the better choice.
   var candidates = Deque<(Size, i128)>()
   for end in 0..steps + known.length {
-    invariant @is_lopsided(shortest.after, shortest.length)
-    invariant every (after, lead) in candidates { after < end and lead == sign * @lead(after) }
+    invariant @is_lopsided(shortest.after, shortest.length) and shortest.length <= known.length
+    invariant @has_no_shorter_run(sign, shortest.length, end)
+    invariant @has_candidates(candidates.items(), sign, end - shortest.length, end)
 
     end_lead = sign * leads[end % steps]
     proof position_moves(end, 0, steps)
+    prove end_lead == @signed_lead(sign, end)
+    spec length_before = shortest.length
     while candidates.first() is some((after, lead)) and end_lead - lead >= steps {
+      invariant @is_lopsided(shortest.after, shortest.length) and shortest.length <= length_before
+      invariant @has_candidates(candidates.items(), sign, end - shortest.length, end)
+
+      proof front_is_spent(self, candidates.items(), sign, shortest.length, end)
       if end - after < shortest.length { shortest = Run { after, length: end - after } }
       _ = candidates.pop_front()
     }
 
-    while candidates.last() is some((_, lead)) and lead >= end_lead { _ = candidates.pop_back() }
+    spec all = candidates.items()
+    proof no_run_ends_here(self, all, sign, shortest.length, length_before, end)
+    while candidates.last() is some((_, lead)) and lead >= end_lead {
+      invariant candidates.size <= all.size and candidates.items() == all[..candidates.size]
+      invariant every at in candidates.size..all.size { all[at].1 >= end_lead }
+
+      _ = candidates.pop_back()
+    }
+
+    proof back_is_replaced(self, all, candidates.size, (end, end_lead), sign, end - shortest.length)
     candidates.push_back((end, end_lead))
   }
 
@@ -124,15 +151,15 @@ fn Pattern.extremes(self, length: Int) -> Imbalance {
   require 0 <= length <= @steps()
   claim result.length == length
   claim result.fuller.is_found_in(self, length) and result.emptier.is_found_in(self, length)
-  claim every start in 0..@steps() {
-    result.emptier.hits <= @hits_in(start, length) <= result.fuller.hits
-  }
+  claim result.has_first_extremes(self, @steps())
 
   proof first_cycle_is_the_cells(self, length)
   var hits: Int = @cells[..length].count(cell => cell)
   var fuller = Stretch { start: 0, hits }, emptier = fuller
   for start in 1..@steps() {
     invariant hits == @hits_in(start - 1, length)
+    invariant fuller.start < start and emptier.start < start
+    invariant Imbalance { length, fuller, emptier }.has_first_extremes(self, start)
 
     proof stretch_slides(self, start - 1, length)
     hits += Int(@is_hit(start - 1 + length)) - Int(@is_hit(start - 1))
@@ -157,4 +184,21 @@ pub spec fn Imbalance.is_found_in(self, pattern: Pattern) -> Bool {
 
 pub spec fn Stretch.is_found_in(self, pattern: Pattern, length: Int) -> Bool {
   0 <= @start < pattern.cells.size and @hits == pattern.hits_in(@start, length)
+}
+
+// Of the stretches that start before step `end`, these are the first fullest and the first
+// emptiest.
+pub spec fn Imbalance.has_first_extremes(self, pattern: Pattern, end: Int) -> Bool {
+  every start in 0..end {
+    @emptier.hits + Int(start < @emptier.start)
+      <= pattern.hits_in(start, @length)
+      <= @fuller.hits - Int(start < @fuller.start)
+  }
+}
+
+// Any two stretches of this length differ by at most one hit.
+pub spec fn Pattern.is_even_at(self, length: Int) -> Bool {
+  every first in 0..@cells.size {
+    every second in 0..@cells.size { @hits_in(first, length) - @hits_in(second, length) <= 1 }
+  }
 }
