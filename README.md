@@ -57,7 +57,8 @@ A rhythm's `is_hit` and `next_hit` take constant time. Suggesting a rotation tak
 - The next hit is a hit, and none is skipped on the way, from any step.
 - Accents fall only on hits, and each layer has the requested number. With the rests left out, the result of `accents` is a basic rhythm. Each layer of `accent_levels` is what `accents` gives on the layer before.
 - Fitted voices have the requested hits, and share no step with the pattern or with each other. With the taken steps left out, the result of `fit_voice` is a basic rhythm. Each of `fit_voices`' voices is what `fit_voice` gives in the gaps left by the pattern and the earlier voices.
-- Rhythms, accents and voices are refused only if their counts are impossible.
+- Rhythms, accents and voices are refused only if their counts are impossible. `Rhythm` and `accents` then give the right `Problem`, with the right numbers.
+- A pattern has just the cells or symbols that it was made from, and is refused only if there are none or a symbol is unknown. It prints as `x` and `.`, and reads back the same.
 - `count_clashes` gives what a walk through every step of the shared cycle would.
 - A suggested rotation never clashes more than the original, or than any other rotation. In a tie it's the smallest move, and later before earlier.
 - A group's suggested rotations never clash more than the originals, and are all 0 unless they clash less. The search for them ends, and only when rotating any one voice after the first wouldn't reduce the group's clashes.
@@ -65,7 +66,7 @@ A rhythm's `is_hit` and `next_hit` take constant time. Suggesting a rotation tak
 - A pattern that's called uneven really has the two reported stretches, which differ by two hits or more. They're the first fullest and the first emptiest of their length, and no two shorter stretches differ by more than one hit.
 
 ## What's only tested
-- Reading and printing patterns, and which `Problem` a refusal gives.
+- Which `Problem` the other refusals give, and the text of a `Problem` or a rhythm.
 - Which arrangement a group gets, if there are several that no single move improves.
 
 Apart from in `next_hit` and a rhythm's `is_hit`, which are proved never to panic, some indexes and sums are checked at run time.

@@ -7,6 +7,10 @@ part of evenbeats
 // this on its own result.
 pub fn Pattern.accents(self, count: Int, rotation: Int = 0) -> Pattern fails Problem {
   claim succeeds == (0 <= count <= @hits())
+  claim if fails {
+    fails :does_not_fit(asked) and asked.hits == count and asked.room == @hits()
+  }
+
   claim if succeeds { result.hits() == count and result.is_within(self) }
 
   // With the rests left out, the accents are a basic rhythm.

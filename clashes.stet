@@ -34,6 +34,7 @@ pub fn shared_cycle(voices: [Pattern]) -> Int fails Problem {
 // Counts the clashes in one shared cycle. Each pair of voices that hit on one step is a clash, so
 // three on one step make three. The time depends on the voices' own lengths, and not on that cycle.
 pub fn count_clashes(voices: [Pattern]) -> Int fails Problem {
+  claim if succeeds { shared_cycle(voices) succeeds }
   claim if shared_cycle(voices) returns span {
     if succeeds {
       result == clashes_among(voices, span)

@@ -6,14 +6,26 @@ part of evenbeats
 pub type Pattern { pub readonly cells: List<Bool> } where cells.size >= 1
 
 pub fn Pattern.new(take cells: List<Bool>) -> Pattern fails Problem {
+  claim succeeds == (cells.size > 0)
+  claim if succeeds { result.cells == cells }
+
   if cells.is_empty() { fail :no_steps }
   Pattern { cells }
 }
 
 // Reads a pattern such as "x..x..x.". A hit is x, X or 1, and a rest is a dot, a dash or 0.
 pub fn Pattern.parse(text: Str) -> Pattern fails Problem {
+  claim succeeds
+    == (text.size > 0 and text.bytes.all(byte => marks_a_hit(byte) or marks_a_rest(byte)))
+  claim if succeeds { result.cells == text.bytes.map(byte => marks_a_hit(byte)) }
+
   var cells = List<Bool>()
   for symbol in text.chars {
+    invariant cells.size <= text.size and _rest.bytes == text.bytes[cells.size..]
+    invariant every at, cell in cells {
+      if cell { marks_a_hit(text[at]) } else { marks_a_rest(text[at]) }
+    }
+
     match symbol {
       'x' | 'X' | '1' => cells.push(true)
       '.' | '-' | '0' => cells.push(false)
@@ -25,8 +37,16 @@ pub fn Pattern.parse(text: Str) -> Pattern fails Problem {
   Pattern(cells)
 }
 
+pub spec fn marks_a_hit(byte: u8) -> Bool { byte is 'x' | 'X' | '1' }
+
+pub spec fn marks_a_rest(byte: u8) -> Bool { byte is '.' | '-' | '0' }
+
 Pattern is Shown {
   fn text(self) -> Text {
+    claim result.size == @cells.size and every at, cell in @cells {
+      result[at] == if cell { 'x' } else { '.' }
+    }
+
     var text = ""
     for cell in @cells {
       text.push(if cell { 'x' } else { '.' })
@@ -35,6 +55,8 @@ Pattern is Shown {
     text
   }
 }
+
+pub proof fn pattern_reads_back(pattern: Pattern) { claim Pattern.parse(pattern.text()) == pattern }
 
 // Writes out one cycle of the rhythm, which takes a byte of memory for each step.
 pub fn Rhythm.pattern(self) -> Pattern {

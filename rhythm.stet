@@ -13,6 +13,11 @@ pub fn Rhythm.new(hits: Int, steps: Int, rotation: Int = 0) -> Rhythm fails Prob
     result.hits == hits and result.steps == steps and result.rotation == rotation.floor_mod(steps)
   }
 
+  claim if steps < 1 { fails :no_steps }
+  claim if steps >= 1 and fails {
+    fails :does_not_fit(asked) and asked.hits == hits and asked.room == steps
+  }
+
   if steps < 1 { fail :no_steps }
   check_fit(hits, steps)
   Rhythm { hits, steps, rotation: rotation.floor_mod(steps) }
