@@ -1,4 +1,4 @@
-import evenbeats { Pattern, Rhythm, count_clashes, shared_cycle }
+import evenbeats { Pattern, Rhythm, count_clashes, shared_cycle, suggest_rotations }
 import ./model { Band }
 
 fn parsed(texts: [Str]) -> List<Pattern> { texts.map(text => Pattern.parse(text)) }
@@ -42,4 +42,18 @@ test "numbers that an Int can't hold are refused" {
   expect count_clashes(
     primes[..15].map(steps => Rhythm(steps, steps).pattern())
   ) fails :too_many_clashes
+}
+
+test "no rotation is suggested for voices whose shared cycle is too long" {
+  voices = primes.map(steps => Rhythm(1, steps).pattern())
+  expect voices[0].suggest_rotation(voices[1..]) fails :cycle_too_long
+  expect suggest_rotations(voices) fails :cycle_too_long
+}
+
+test "rotations are still compared when an Int can't hold their clashes" {
+  // A drone hits on every step, so only the other pulse can be avoided.
+  drones = List.filled_by(45, index => Rhythm(primes[index % 15], primes[index % 15]).pattern())
+  pulse = Pattern.parse("x.")
+  expect pulse.suggest_rotation([pulse] + drones) == 1
+  expect suggest_rotations([pulse, pulse] + drones).rotations == [0, 1] + List.filled(45, 0)
 }

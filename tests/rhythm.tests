@@ -1,4 +1,4 @@
-import evenbeats { Overfill, Rhythm }
+import evenbeats { Overfill, Problem, Rhythm }
 
 fn drawn(rhythm: Rhythm) -> Text { "{rhythm.pattern()}" }
 
@@ -68,4 +68,20 @@ test "a rhythm prints its counts, and a refusal says what was wrong" {
   expect "{Rhythm(3, 8)}" == "3 in 8"
   expect "{Rhythm(5, 8, -2)}" == "5 in 8, rotated by 6"
   expect ("{Rhythm(9, 8)}" catch problem { "{problem}" }) == "expected 0 to 8 hits, but got 9"
+}
+
+fn message(problem: Problem) -> Text { "{problem}" }
+
+test message {
+  :no_steps          => "a cycle needs at least one step"
+  :unknown_symbol(2) => "step 2 is neither a hit (x) nor a rest (.)"
+  :different_lengths => "only patterns of the same length can be merged"
+  :past_last_step    => "the next hit is after the last step that an Int can hold"
+  :cycle_too_long    => "these voices take more steps to line up than an Int can hold"
+  :too_many_clashes  => "these voices have more clashes than an Int can hold"
+}
+
+test "rhythms that sound the same are equal only if their rotations are" {
+  expect Rhythm(4, 16, 4) != Rhythm(4, 16)
+  expect Rhythm(4, 16, 4).pattern() == Rhythm(4, 16).pattern()
 }
