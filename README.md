@@ -64,9 +64,8 @@ A rhythm's `is_hit` and `next_hit` take constant time. Suggesting a rotation tak
 - A group's suggested rotations never clash more than the originals, and are all 0 unless they clash less. The search for them ends, and only when rotating any one voice after the first wouldn't reduce the group's clashes.
 - A pattern that's called even is exactly the reported rhythm. Every basic rhythm's pattern is called even, with the smallest rotation that fits.
 - A pattern that's called uneven really has the two reported stretches, which differ by two hits or more. They're the first fullest and the first emptiest of their length, and no two shorter stretches differ by more than one hit.
+- No call in the table panics, whatever it's given, apart from `rhythm.pattern()` on a cycle that's too long for memory. That size is checked at run time.
 
 ## What's only tested
 - Which `Problem` the other refusals give, and the text of a `Problem` or a rhythm.
 - Which arrangement a group gets, if there are several that no single move improves.
-
-Apart from in `next_hit` and a rhythm's `is_hit`, which are proved never to panic, some indexes and sums are checked at run time.

@@ -18,6 +18,8 @@ pub fn Pattern.accents(self, count: Int, rotation: Int = 0) -> Pattern fails Pro
     result.follows(rhythm, self)
   }
 
+  claim never panics
+
   check_fit(count, @hits())
   if @hits() == 0 { return self }  // There's nothing to pick, and no rhythm has 0 steps.
 
@@ -61,6 +63,8 @@ pub fn Pattern.accent_levels(self, counts: [Int]) -> List<Int> fails Problem {
         and layer_above(result, depth + 1) == picked
     }
   }
+
+  claim never panics
 
   var levels = @cells.map(cell => Int(cell)), strongest = self
   for depth, count in counts {

@@ -9,6 +9,8 @@ pub fn shared_cycle(voices: [Pattern]) -> Int fails Problem {
     if line_up_after(voices, span) { succeeds and result <= span }
   }
 
+  claim never panics
+
   var cycle = 1
   for index, voice in voices {
     // The cycle suits the voices so far, and divides every span that suits them all.
@@ -43,15 +45,20 @@ pub fn count_clashes(voices: [Pattern]) -> Int fails Problem {
     }
   }
 
+  claim never panics
+
   span = shared_cycle(voices)
-  var total = i128(0)
+  var total = 0
   for index, voice in voices {
     invariant total == clashes_among(voices[..index], span)
 
-    total += count_clashes_with(voice, voices[..index], span)
+    added = count_clashes_with(voice, voices[..index], span)
+    proof clashes_only_grow(voices, index + 1, span)
+    if added > Int.max_value() - total { fail :too_many_clashes }
+    total += Int(added)
   }
 
-  Int.of(total) else fail :too_many_clashes
+  total
 }
 
 fn count_clashes_with(voice: Pattern, others: [Pattern], span: Int) -> i128 {
@@ -61,6 +68,9 @@ fn count_clashes_with(voice: Pattern, others: [Pattern], span: Int) -> i128 {
   costs = step_costs(voice.steps(), others, span)
   var total = i128(0)
   for step, is_hit in voice.cells {
+    invariant total == cost_of_hits(voice, step, 0, others, span / voice.cells.size)
+
+    proof cost_fits(voice, step + 1, 0, others, span)
     if is_hit { total += costs[step] }
   }
 
@@ -78,13 +88,15 @@ fn step_costs(steps: Size, others: [Pattern], span: Int) -> List<i128> {
   }
 
   var costs = List.filled(steps, i128(0))
-  for other in others {
+  for index, other in others {
     invariant costs.size == steps
+    invariant every step in 0..steps { 0 <= costs[step] <= index * Int.max_value() }
 
     // These two line up after `laps` of the voice, and that repeats to fill the span. Steps that
     // are `common` apart meet the same cells of the other, so only the first few need counting.
     common = steps.gcd(other.steps())
     laps = other.steps() / common
+    proof common_multiple_is_multiple(span, steps, other.steps(), common)
     repeats = span / steps / laps
     counts = List.filled_by(common, step => count_meetings(other, step, steps, laps))
     prove every step in 0..steps {
@@ -102,6 +114,7 @@ fn step_costs(steps: Size, others: [Pattern], span: Int) -> List<i128> {
 // Counts how many of the steps `first`, `first + stride` and so on are hits, for `laps` of them.
 fn count_meetings(other: Pattern, first: Int, stride: Int, laps: Int) -> Int {
   require laps >= 0
+  proved require 0 <= first < stride and stride * laps <= Int.max_value()
   claim result == meetings(other, first, stride, laps)
 
   var count = 0

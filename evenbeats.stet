@@ -13,6 +13,7 @@ part proofs/multiples
 part proofs/clashes
 part proofs/recognition
 part proofs/runs
+part proofs/bounds
 
 // Why a request was refused.
 pub type Problem =

@@ -13,6 +13,8 @@ pub fn Pattern.fit_voice(self, hits: Int, rotation: Int = 0) -> Pattern fails Pr
     result.follows(rhythm, @gaps())
   }
 
+  claim never panics
+
   @gaps().accents(hits, rotation)
 }
 
@@ -34,6 +36,8 @@ pub fn Pattern.fit_voices(self, counts: [Int]) -> List<Pattern> fails Problem {
       @merged_with(result[..index]).fit_voice(counts[index]) returns fitted and voice == fitted
     }
   }
+
+  claim never panics
 
   var voices = List<Pattern>(), taken = self
   for index, count in counts {
@@ -68,6 +72,7 @@ pub fn Pattern.merged(self, other: Pattern) -> Pattern fails Problem {
   }
 
   claim if succeeds and other.interlocks_with(self) { result.hits() == @hits() + other.hits() }
+  claim never panics
 
   if @steps() != other.steps() { fail :different_lengths }
   cells = List.filled_by(@steps(), at => @cells[at] or other.cells[at])
@@ -79,6 +84,7 @@ pub fn Pattern.merged(self, other: Pattern) -> Pattern fails Problem {
 pub fn Pattern.gaps(self) -> Pattern {
   claim result.steps() == @steps() and result.hits() == @steps() - @hits()
   claim every at in 0..@steps() { result.cells[at] == not @cells[at] }
+  claim never panics
 
   Pattern { cells: @cells.map(cell => not cell) }
 }

@@ -8,6 +8,7 @@ pub type Pattern { pub readonly cells: List<Bool> } where cells.size >= 1
 pub fn Pattern.new(take cells: List<Bool>) -> Pattern fails Problem {
   claim succeeds == (cells.size > 0)
   claim if succeeds { result.cells == cells }
+  claim never panics
 
   if cells.is_empty() { fail :no_steps }
   Pattern { cells }
@@ -18,6 +19,7 @@ pub fn Pattern.parse(text: Str) -> Pattern fails Problem {
   claim succeeds
     == (text.size > 0 and text.bytes.all(byte => marks_a_hit(byte) or marks_a_rest(byte)))
   claim if succeeds { result.cells == text.bytes.map(byte => marks_a_hit(byte)) }
+  claim never panics
 
   var cells = List<Bool>()
   for symbol in text.chars {
@@ -47,6 +49,8 @@ Pattern is Shown {
       result[at] == if cell { 'x' } else { '.' }
     }
 
+    claim never panics
+
     var text = ""
     for cell in @cells {
       text.push(if cell { 'x' } else { '.' })
@@ -74,6 +78,7 @@ pub fn Pattern.hits(self) -> Size { @cells.count(cell => cell) }
 
 pub fn Pattern.is_hit(self, step: Int) -> Bool {
   claim result == @sounds(step)
+  claim never panics
 
   @cells[step.floor_mod(@steps())]
 }
@@ -108,6 +113,7 @@ pub fn Pattern.next_hit(self, from: Int) -> Int? fails Problem {
 pub fn Pattern.rotated(self, rotation: Int) -> Pattern {
   claim result.steps() == @steps() and result.hits() == @hits()
   claim result.is_rotation_of(self, rotation)
+  claim never panics
 
   split = @steps() - rotation.floor_mod(@steps())
   rotated = Pattern { cells: @cells[split..] + @cells[..split] }

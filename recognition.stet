@@ -38,6 +38,8 @@ pub fn Pattern.recognize(self) -> Recognition {
     every length in 0..imbalance.length { @is_even_at(length) }
   }
 
+  claim never panics
+
   leads = @leads()
   ahead = leads.find_max_by(lead => lead) else panic("a pattern has at least one step")
   behind = leads.find_min_by(lead => lead) else panic("a pattern has at least one step")
@@ -102,6 +104,12 @@ fn Pattern.shorten(self, known: Run, leads: [i128], sign: Int) -> Run {
     end_lead = sign * leads[end % steps]
     proof position_moves(end, 0, steps)
     prove end_lead == @signed_lead(sign, end)
+    prove every step in 0..=end {
+      -i128.max_value() <= 2 * @signed_lead(sign, step) <= i128.max_value()
+    } by {
+      lead_fits(self, step)
+    }
+
     spec length_before = shortest.length
     while candidates.first() is some((after, lead)) and end_lead - lead >= steps {
       invariant @is_lopsided(shortest.after, shortest.length) and shortest.length <= length_before

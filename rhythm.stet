@@ -18,6 +18,8 @@ pub fn Rhythm.new(hits: Int, steps: Int, rotation: Int = 0) -> Rhythm fails Prob
     fails :does_not_fit(asked) and asked.hits == hits and asked.room == steps
   }
 
+  claim never panics
+
   if steps < 1 { fail :no_steps }
   check_fit(hits, steps)
   Rhythm { hits, steps, rotation: rotation.floor_mod(steps) }

@@ -27,6 +27,7 @@ pub fn Pattern.suggest_rotation(self, others: [Pattern]) -> Int fails Problem {
   }
 
   claim if succeeds { -@steps() < 2 * result <= @steps() }
+  claim never panics
 
   span = shared_cycle([self] + others)
   clashes = clashes_by_rotation(self, others, span)
@@ -65,6 +66,7 @@ pub fn suggest_rotations(voices: [Pattern]) -> Arrangement fails Problem {
   }
 
   claim terminates
+  claim never panics
 
   span = shared_cycle(voices)
   var arrangement = Arrangement { rotations: List.filled(voices.size, 0), voices }
@@ -166,7 +168,10 @@ fn clashes_by_rotation(voice: Pattern, others: [Pattern], span: Int) -> List<i12
     }
 
     if not is_hit { continue }
-    for rotation in 0..steps { totals[rotation] += costs[step + rotation] }
+    for rotation in 0..steps {
+      proof cost_fits(voice, step + 1, rotation, others, span)
+      totals[rotation] += costs[step + rotation]
+    }
   }
 
   prove every rotation: Int {

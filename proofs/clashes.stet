@@ -6,6 +6,7 @@ part of evenbeats
 // How often a hit on `step` meets the other voice, if it comes round every `stride` steps.
 spec fn meetings(other: Pattern, step: Int, stride: Int, laps: Int) -> Int {
   decreases max(laps, 0)
+  claim 0 <= result <= max(laps, 0)
 
   if laps <= 0 { return 0 }
   meetings(other, step, stride, laps - 1) + Int(other.sounds(step + (laps - 1) * stride))
