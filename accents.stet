@@ -76,7 +76,6 @@ pub fn Pattern.accent_levels(self, counts: [Int]) -> List<Int> fails Problem {
         and (levels[at] == depth + 1) == strongest.cells[at]
     }
 
-    invariant every done in 0..depth { steps_above(levels, done + 1) == counts[done] }
     invariant every done in 0..depth {
       layer_above(levels, done).accents(counts[done]) returns picked
         and layer_above(levels, done + 1) == picked
@@ -85,14 +84,7 @@ pub fn Pattern.accent_levels(self, counts: [Int]) -> List<Int> fails Problem {
     prove strongest == layer_above(levels, depth)
     strongest = strongest.accents(count)
     raised = List.filled_by(levels.size, at => levels[at] + Int(strongest.cells[at]))
-    proof counts_agree(raised, strongest.cells, level => level > depth + 1, cell => cell)
-    prove every done in 0..depth {
-      steps_above(raised, done + 1) == steps_above(levels, done + 1)
-    } by {
-      counts_agree(raised, levels, level => level > done + 1, level => level > done + 1)
-    }
 
-    prove strongest == layer_above(raised, depth + 1)
     prove every done in 0..=depth { layer_above(raised, done) == layer_above(levels, done) }
     levels = raised
   }

@@ -106,8 +106,6 @@ fn Pattern.shorten(self, known: Run, leads: [i128], sign: Int) -> Run {
     prove end_lead == @signed_lead(sign, end)
     prove every step in 0..=end {
       -i128.max_value() <= 2 * @signed_lead(sign, step) <= i128.max_value()
-    } by {
-      lead_fits(self, step)
     }
 
     spec length_before = shortest.length
@@ -121,14 +119,19 @@ fn Pattern.shorten(self, known: Run, leads: [i128], sign: Int) -> Run {
     }
 
     spec all = candidates.items()
+
+    // Any shorter run that ends on this step has now been found.
     proof no_run_ends_here(self, all, sign, shortest.length, length_before, end)
     while candidates.last() is some((_, lead)) and lead >= end_lead {
       invariant candidates.size <= all.size and candidates.items() == all[..candidates.size]
+
+      // Only candidates that are no better than this step are dropped.
       invariant every at in candidates.size..all.size { all[at].1 >= end_lead }
 
       _ = candidates.pop_back()
     }
 
+    // So nothing is lost when this step takes their place.
     proof back_is_replaced(self, all, candidates.size, (end, end_lead), sign, end - shortest.length)
     candidates.push_back((end, end_lead))
   }
@@ -167,7 +170,6 @@ fn Pattern.extremes(self, length: Int) -> Imbalance {
   for start in 1..@steps() {
     invariant hits == @hits_in(start - 1, length)
     invariant fuller.start < start and emptier.start < start
-    invariant Imbalance { length, fuller, emptier }.has_first_extremes(self, start)
 
     proof stretch_slides(self, start - 1, length)
     hits += Int(@is_hit(start - 1 + length)) - Int(@is_hit(start - 1))

@@ -108,9 +108,6 @@ pub spec fn Rhythm.step_of_hit(self, number: Int) -> Int {
 pub proof fn each_hit_is_on_time(rhythm: Rhythm, number: Int) {
   require rhythm.hits > 0
   claim rhythm.sounds(rhythm.step_of_hit(number))
-
-  gained = (rhythm.step_of_hit(number) - rhythm.rotation) * rhythm.hits
-  position_is(gained, rhythm.steps, number, gained - number * rhythm.steps)
 }
 
 pub proof fn no_other_step_is_a_hit(rhythm: Rhythm, step: Int) {

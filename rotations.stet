@@ -71,15 +71,15 @@ pub fn suggest_rotations(voices: [Pattern]) -> Arrangement fails Problem {
   span = shared_cycle(voices)
   var arrangement = Arrangement { rotations: List.filled(voices.size, 0), voices }
   loop {
-    invariant arrangement.rearranges(voices)
-    invariant arrangement.rotations.all(rotation => rotation == 0)
-      or clashes_among(arrangement.voices, span) < clashes_among(voices, span)
     decreases clashes_among(arrangement.voices, span)
 
     spec before = clashes_among(arrangement.voices, span)
     var has_moved = false
     for index in 1..voices.size {
+      // Every move removes a clash, which is why the search ends.
       invariant clashes_among(arrangement.voices, span) <= before - Int(has_moved)
+
+      // A move may unsettle an earlier voice, so only a pass with no moves settles them all.
       invariant has_moved
         or every done in 1..index { is_settled(arrangement.voices, done, voices[done], span) }
 

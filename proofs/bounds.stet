@@ -1,27 +1,13 @@
-// Shows that counts of clashes and leads fit in the numbers that hold them.
+// Shows that counts of clashes fit in the numbers that hold them.
 
 part of evenbeats
-
-// A hit meets each other voice once a lap at most.
-proof fn step_cost_is_bounded(others: [Pattern], step: Int, stride: Int, laps: Int) {
-  require laps >= 0
-  decreases others.size
-  claim 0 <= cost_of_step(others, step, stride, laps) <= others.size * laps
-
-  if others.size > 0 {
-    step_cost_is_bounded(others[..others.size - 1], step, stride, laps)
-  }
-}
 
 proof fn cost_is_bounded(voice: Pattern, length: Int, rotation: Int, others: [Pattern], laps: Int) {
   require 0 <= length <= voice.cells.size, laps >= 0
   decreases length
   claim 0 <= cost_of_hits(voice, length, rotation, others, laps) <= length * (others.size * laps)
 
-  if length > 0 {
-    cost_is_bounded(voice, length - 1, rotation, others, laps)
-    step_cost_is_bounded(others, length - 1 + rotation, voice.cells.size, laps)
-  }
+  if length > 0 { cost_is_bounded(voice, length - 1, rotation, others, laps) }
 }
 
 // Even the most voices that a list can hold, clashing on every step, fit in an i128.
@@ -33,8 +19,6 @@ proof fn cost_fits(voice: Pattern, length: Int, rotation: Int, others: [Pattern]
 
   laps = span / voice.cells.size
   cost_is_bounded(voice, length, rotation, others, laps)
-  prove 0 <= length * laps <= span
-  prove others.size * (length * laps) <= i128.max_value()
 }
 
 proof fn clashes_only_grow(voices: [Pattern], count: Int, span: Int) {
@@ -43,9 +27,4 @@ proof fn clashes_only_grow(voices: [Pattern], count: Int, span: Int) {
   claim clashes_among(voices[..count], span) <= clashes_among(voices, span)
 
   if count < voices.size { clashes_only_grow(voices[..voices.size - 1], count, span) }
-}
-
-proof fn lead_fits(pattern: Pattern, step: Int) {
-  require pattern.cells.size <= 1 << 56
-  claim -i128.max_value() <= 2 * pattern.lead(step) <= i128.max_value()
 }

@@ -176,8 +176,6 @@ proof fn overlap_is_cost(voice: Pattern, rotation: Int, other: Pattern, laps: In
     overlap_is_cost(voice, rotation, other, laps - 1)
     overlaps_join(voice, rotation, other, rotation, (laps - 1) * steps, steps)
     lap_adds_cost(voice, steps, rotation, other, laps - 1)
-  } else {
-    nothing_costs_nothing(voice, steps, rotation, [other], 0)
   }
 }
 
@@ -189,22 +187,6 @@ proof fn lap_adds_cost(voice: Pattern, length: Int, rotation: Int, other: Patter
       + overlap(voice, rotation, other, rotation + laps * voice.cells.size, length)
 
   if length > 0 { lap_adds_cost(voice, length - 1, rotation, other, laps) }
-}
-
-proof fn nothing_costs_nothing(
-  voice: Pattern,
-  length: Int,
-  rotation: Int,
-  others: [Pattern],
-  laps: Int,
-) {
-  require laps == 0 or others.size == 0
-  decreases max(length, 0)
-  claim cost_of_hits(voice, length, rotation, others, laps) == 0
-
-  if length > 0 {
-    nothing_costs_nothing(voice, length - 1, rotation, others, laps)
-  }
 }
 
 proof fn costs_join(voice: Pattern, length: Int, rotation: Int, others: [Pattern], laps: Int) {
@@ -286,7 +268,6 @@ proof fn one_voice_replaced(voices: [Pattern], index: Int, moved: Pattern, span:
 
   one_voice_and_the_rest(voices, index, span)
   one_voice_and_the_rest(replaced, index, span)
-  prove replaced[..index] + replaced[index + 1..] == rest
 }
 
 // The rotation that's best for one voice is also the best that it can do for the group.

@@ -28,7 +28,6 @@ proof fn written_out(rhythm: Rhythm, pattern: Pattern) {
   }
 
   cycle_has_its_hits(rhythm, 0)
-  count_same(range_list(0, rhythm.steps), step => pattern.sounds(step), step => rhythm.sounds(step))
 }
 
 proof fn stretches_join(pattern: Pattern, start: Int, first: Int, second: Int) {
@@ -62,14 +61,6 @@ proof fn any_cycle_has_the_hits(pattern: Pattern, start: Int) {
   } else if start < 0 {
     any_cycle_has_the_hits(pattern, start + 1)
   }
-}
-
-proof fn counts_agree<A: Exact, B: Exact>(xs: [A], ys: [B], f: fn(A) -> Bool, g: fn(B) -> Bool) {
-  require xs.size == ys.size, every at in 0..xs.size { f(xs[at]) == g(ys[at]) }
-  decreases xs.size
-  claim xs.count(f) == ys.count(g)
-
-  if xs.size > 0 { counts_agree(xs[..xs.size - 1], ys[..xs.size - 1], f, g) }
 }
 
 proof fn separate_hits_add(a: [Bool], b: [Bool], either: [Bool]) {

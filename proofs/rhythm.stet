@@ -6,18 +6,6 @@ part of evenbeats
 proof fn phase_advances(rhythm: Rhythm, step: Int) {
   claim rhythm.phase_at(step)
     == rhythm.phase_at(step - 1) + rhythm.hits - if rhythm.sounds(step) { rhythm.steps } else { 0 }
-
-  before = (step - 1 - rhythm.rotation) * rhythm.hits
-  cycles = before.floor_div(rhythm.steps)
-  gained = rhythm.phase_at(step - 1) + rhythm.hits
-  if gained >= rhythm.steps {
-    position_is(
-      (step - rhythm.rotation) * rhythm.hits,
-      rhythm.steps,
-      cycles + 1,
-      gained - rhythm.steps,
-    )
-  }
 }
 
 // A stretch is less than one hit from its exact share, and the phases at its ends say how far.

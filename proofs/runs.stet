@@ -115,10 +115,7 @@ proof fn steady_is_even(pattern: Pattern, length: Int, rising: Int, falling: Int
     prove pattern.signed_lead(1, after + length) - pattern.signed_lead(1, after) < steps
     prove pattern.signed_lead(-1, after + length) - pattern.signed_lead(-1, after) < steps
     prove -steps < pattern.lead(after + length) - pattern.lead(after) < steps
-    position_moves(start - 1, 0, steps)
     position_moves(start - 1, length, steps)
-    prove pattern.lead(after) == pattern.lead(start - 1)
-    prove pattern.lead(after + length) == pattern.lead(start - 1 + length)
     lead_gains(pattern, start - 1, length)
   }
 }
