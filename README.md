@@ -66,6 +66,12 @@ A rhythm's `is_hit` and `next_hit` take constant time. Suggesting a rotation tak
 - A pattern that's called uneven really has the two reported stretches, which differ by two hits or more. They're the first fullest and the first emptiest of their length, and no two shorter stretches differ by more than one hit.
 - No call in the table panics, whatever it's given, apart from `rhythm.pattern()` on a cycle that's too long for memory. That size is checked at run time.
 
+## Where the proofs stop
+- They don't cover running out of memory, or how long a call takes.
+- Accents are even over the hits, and fitted voices over the free steps. Neither need be even in time.
+- A group's arrangement is one that no single move improves. Moving two voices at once may do better.
+
 ## What's only tested
 - Which `Problem` the other refusals give, and the text of a `Problem` or a rhythm.
-- Which arrangement a group gets, if there are several that no single move improves.
+- Which arrangement a group gets, if there are several that no single move improves. A few examples check that.
+- That the calls finish on long cycles. test/large.stet tries two million steps, or 10,000 for a rotation.
