@@ -50,6 +50,13 @@ test "a voice moves again if a later one has made room for it" {
   expect count_clashes(arrangement.voices) == 0
 }
 
+test "a clash that moving the first voice would remove is removed by moving the others" {
+  // The second voice steps off the beat, and the third then meets one of the two wherever it goes.
+  arrangement = suggest_rotations([1, 1, 8].map(hits => Rhythm(hits, 16).pattern()))
+  expect count_clashes(arrangement.voices) == 0
+  expect arrangement.rotations == [0, 2, 1]
+}
+
 fn check_arrangement(band: [List<Bool>]) {
   arrangement = suggest_rotations(band.map(cells => Pattern(cells)))
   moved =
