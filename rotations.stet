@@ -60,9 +60,9 @@ pub fn suggest_rotations(voices: [Pattern]) -> Arrangement fails Problem {
       or clashes_among(result.voices, span) < clashes_among(voices, span)
   }
 
-  // No voice after the first has a move left that would help.
+  // No voice has a move left that would help, not even the first.
   claim if succeeds and shared_cycle(voices) returns span {
-    every index in 1..voices.size { is_settled(result.voices, index, voices[index], span) }
+    every index in 0..voices.size { is_settled(result.voices, index, voices[index], span) }
   }
 
   claim terminates

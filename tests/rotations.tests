@@ -62,10 +62,11 @@ fn check_arrangement(band: [List<Bool>]) {
   moved =
     List.filled_by(band.size, index => model.rotated(band[index], arrangement.rotations[index]))
   expect arrangement.voices.map(voice => voice.cells) == moved
+  expect band.is_empty() or arrangement.rotations[0] == 0
 
   (_, clashes) = model.walk(moved)
   expect clashes <= model.walk(band).1
-  for index in 1..band.size {
+  for index in 0..band.size {
     for rotation in 0..band[index].size {
       var tried = copy moved
       tried[index] = model.rotated(band[index], rotation)
