@@ -46,7 +46,7 @@ A `Rhythm` is just its `hits`, `steps` and `rotation`, so it can be as long as a
 | `shared_cycle(voices)` | The number of steps until voices of any lengths line up again. |
 | `count_clashes(voices)` | How often, in that time, a pair of them hit on one step. |
 | `pattern.suggest_rotation(others)` | The rotation that clashes least with the others. In a tie it's the smallest move, and later before earlier. |
-| `suggest_rotations(voices)` | `rotations` for a whole group, and the rotated `voices`. The first stays put, and the others move until no single move helps, which isn't always the best possible. |
+| `suggest_rotations(voices)` | `rotations` for a whole group, and the rotated `voices`. They move until no single move helps, which isn't always the best possible. The first stays put, so if moving it would help, all the others go the opposite way. |
 | `pattern.recognize()` | `:even(rhythm)` with the smallest rotation that fits, or `:uneven(imbalance)` with the shortest two stretches that differ by two hits or more. |
 
 A rhythm's `is_hit` and `next_hit` take constant time. Suggesting a rotation takes time in proportion to steps × hits, which is about five seconds for 50,000 hits in 100,000 steps. The other calls on a pattern are linear in its length. Nothing walks through a shared cycle, but its length has to fit in an Int.
@@ -61,7 +61,7 @@ A rhythm's `is_hit` and `next_hit` take constant time. Suggesting a rotation tak
 - A pattern has just the cells or symbols that it was made from, and is refused only if there are none or a symbol is unknown. It prints as `x` and `.`, and reads back the same.
 - `count_clashes` gives what a walk through every step of the shared cycle would.
 - A suggested rotation never clashes more than the original, or than any other rotation. In a tie it's the smallest move, and later before earlier.
-- A group's suggested rotations never clash more than the originals, and are all 0 unless they clash less. The search for them ends, and only when rotating any one voice after the first wouldn't reduce the group's clashes.
+- A group's suggested rotations never clash more than the originals, and are all 0 unless they clash less. The first is always 0, and none is more than half its voice's cycle. The search for them ends, and only when rotating any one voice, even the first, wouldn't reduce the group's clashes.
 - A pattern that's called even is exactly the reported rhythm. Every basic rhythm's pattern is called even, with the smallest rotation that fits.
 - A pattern that's called uneven really has the two reported stretches, which differ by two hits or more. They're the first fullest and the first emptiest of their length, and no two shorter stretches differ by more than one hit.
 - No call in the table panics, whatever it's given, apart from `rhythm.pattern()` on a cycle that's too long for memory. That size is checked at run time.

@@ -42,12 +42,13 @@ pub spec fn wins_a_tie(rotation: Int, rival: Int) -> Bool {
 // A rotation for each voice, and the voices with those rotations made.
 pub data Arrangement { rotations: List<Int>, voices: List<Pattern> }
 
-// Rotates the voices to reduce the clashes among all of them. The first one keeps the beat, and
-// never moves. The others move one at a time, until no such move would help, so there may be a
-// better arrangement that takes two moves at once.
+// Rotates the voices to reduce the clashes among all of them. They move one at a time, until no
+// such move would help, so there may be a better arrangement that takes two moves at once. The
+// first one keeps the beat, so where it would move, all the others go the opposite way instead.
 pub fn suggest_rotations(voices: [Pattern]) -> Arrangement fails Problem {
   claim succeeds == (shared_cycle(voices) succeeds)
   claim if succeeds { result.rearranges(voices) }
+  claim if succeeds and voices.size > 0 { result.rotations[0] == 0 }
 
   // It never clashes more than the original.
   claim if succeeds and shared_cycle(voices) returns span {
@@ -86,16 +87,27 @@ pub fn suggest_rotations(voices: [Pattern]) -> Arrangement fails Problem {
       if arrangement.improve(voices, index, span) { has_moved = true }
     }
 
-    if not has_moved { return arrangement }
+    if has_moved { continue }
+
+    // The first voice is tried last, since its move disturbs all the others.
+    if voices.is_empty() or not arrangement.improve(voices, 0, span) { return arrangement }
+    on_the_beat = arrangement.with_first_unmoved(voices)
+    proof moving_together_keeps_clashes(
+      arrangement.voices,
+      -arrangement.rotations[0],
+      on_the_beat.voices,
+      span,
+    )
+    arrangement = on_the_beat
   }
 }
 
 // Moves one voice to its best rotation, unless it's already at one, and says whether it moved.
 fn Arrangement.improve(edit self, originals: [Pattern], index: Int, span: Int) -> Bool {
-  proved require 1 <= index < originals.size
+  proved require 0 <= index < originals.size
     and @rearranges(originals)
     and line_up_after(originals, span)
-  claim @rearranges(originals)
+  claim @rearranges(originals) and (index == 0 or @rotations[0] == old @rotations[0])
   claim clashes_among(@voices, span) <= clashes_among(old @voices, span) - Int(result)
   claim if not result {
     identical(self, old self) and is_settled(@voices, index, originals[index], span)
@@ -119,13 +131,49 @@ fn Arrangement.improve(edit self, originals: [Pattern], index: Int, span: Int) -
   true
 }
 
-// Each voice is its original with the stated rotation, which is 0 for the first.
+// Moves all the voices together, so that the first is back where it began.
+fn Arrangement.with_first_unmoved(self, originals: [Pattern]) -> Arrangement {
+  proved require originals.size > 0 and @rearranges(originals)
+  claim result.rearranges(originals) and result.rotations[0] == 0
+  claim are_rotated_together(result.voices, @voices, -@rotations[0])
+
+  rotations = List.filled_by(originals.size, index => {
+    smallest_move(@rotations[index] - @rotations[0], originals[index].steps())
+  })
+
+  voices = List.filled_by(originals.size, index => originals[index].rotated(rotations[index]))
+  prove every index in 0..voices.size {
+    voices[index].is_rotation_of(@voices[index], -@rotations[0])
+  } by {
+    rotations_add(
+      originals[index],
+      @rotations[index],
+      @voices[index],
+      -@rotations[0],
+      rotations[index],
+      voices[index],
+    )
+  }
+
+  Arrangement { rotations, voices }
+}
+
+// Returns the rotation that ends in the same place, by the shorter way round the cycle.
+fn smallest_move(rotation: Int, steps: Size) -> Int {
+  proved require steps > 0
+  claim -steps < 2 * result <= steps and result.floor_mod(steps) == rotation.floor_mod(steps)
+
+  later = rotation.floor_mod(steps)
+  if 2 * later <= steps { later } else { later - steps }
+}
+
+// Each voice is its original with the stated rotation, which goes the shorter way round.
 pub spec fn Arrangement.rearranges(self, originals: [Pattern]) -> Bool {
   @voices.size == originals.size
     and @rotations.size == originals.size
-    and (originals.size == 0 or @rotations[0] == 0)
     and every index in 0..originals.size {
       @voices[index].is_rotation_of(originals[index], @rotations[index])
+        and -originals[index].cells.size < 2 * @rotations[index] <= originals[index].cells.size
     }
 }
 

@@ -297,3 +297,72 @@ proof fn quietest_is_settled(voices: [Pattern], index: Int, original: Pattern, s
     one_voice_replaced(voices, index, moved, span)
   }
 }
+
+spec fn are_rotated_together(moved: [Pattern], voices: [Pattern], rotation: Int) -> Bool {
+  moved.size == voices.size
+    and every index in 0..voices.size { moved[index].is_rotation_of(voices[index], rotation) }
+}
+
+// Rotating both voices only changes where their clashes fall.
+proof fn pair_moves_together(
+  voice: Pattern,
+  other: Pattern,
+  rotation: Int,
+  moved_voice: Pattern,
+  moved_other: Pattern,
+  start: Int,
+  length: Int,
+) {
+  require moved_voice.is_rotation_of(voice, rotation), moved_other.is_rotation_of(other, rotation)
+  decreases max(length, 0)
+  claim overlap(moved_voice, 0, moved_other, start + rotation, length)
+    == overlap(voice, 0, other, start, length)
+
+  if length > 0 {
+    pair_moves_together(voice, other, rotation, moved_voice, moved_other, start, length - 1)
+    position_moves(start + rotation + length - 1, -rotation, voice.cells.size)
+    position_moves(start + rotation + length - 1, -rotation, other.cells.size)
+  }
+}
+
+proof fn pair_keeps_clashes(
+  voice: Pattern,
+  other: Pattern,
+  rotation: Int,
+  moved_voice: Pattern,
+  moved_other: Pattern,
+  span: Int,
+) {
+  require moved_voice.is_rotation_of(voice, rotation), moved_other.is_rotation_of(other, rotation)
+  require span > 0, span % voice.cells.size == 0, span % other.cells.size == 0
+  claim clashes_between(moved_voice, moved_other, span) == clashes_between(voice, other, span)
+
+  start = max(0, -rotation)
+  pair_moves_together(voice, other, rotation, moved_voice, moved_other, start, span)
+  overlap_slides(voice, 0, other, start, span)
+  overlap_slides(moved_voice, 0, moved_other, start + rotation, span)
+  clashes_are_overlap(voice, 0, voice, other, span)
+  clashes_are_overlap(moved_voice, 0, moved_voice, moved_other, span)
+}
+
+proof fn moving_together_keeps_clashes(
+  voices: [Pattern],
+  rotation: Int,
+  moved: [Pattern],
+  span: Int,
+) {
+  require are_rotated_together(moved, voices, rotation), line_up_after(voices, span)
+  decreases voices.size
+  claim clashes_among(moved, span) == clashes_among(voices, span)
+
+  last = voices.size - 1
+  if last >= 0 {
+    moving_together_keeps_clashes(voices[..last], rotation, moved[..last], span)
+    prove every index in 0..last {
+      clashes_between(moved[last], moved[index], span)
+        == clashes_between(voices[last], voices[index], span)
+    } by {
+      pair_keeps_clashes(voices[last], voices[index], rotation, moved[last], moved[index], span)
+    }
+  }
+}

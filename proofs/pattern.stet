@@ -80,3 +80,23 @@ proof fn rotation_wraps(pattern: Pattern, rotation: Int, rotated: Pattern) {
     rotated.is_rotation_of(pattern, rotation.floor_mod(pattern.cells.size))
   }
 }
+
+// Rotating by `first` and then by `second` is the same as rotating by their total.
+proof fn rotations_add(
+  pattern: Pattern,
+  first: Int,
+  once: Pattern,
+  second: Int,
+  total: Int,
+  twice: Pattern,
+) {
+  require once.is_rotation_of(pattern, first), twice.is_rotation_of(pattern, total)
+  require total.floor_mod(pattern.cells.size) == (first + second).floor_mod(pattern.cells.size)
+  claim twice.is_rotation_of(once, second)
+
+  steps = pattern.cells.size
+  prove every at in 0..steps { twice.cells[at] == once.sounds(at - second) } by {
+    position_moves(at - second, -first, steps)
+    position_repeats(at - total, total.floor_div(steps) - (first + second).floor_div(steps), steps)
+  }
+}

@@ -63,6 +63,9 @@ fn check_arrangement(band: [List<Bool>]) {
     List.filled_by(band.size, index => model.rotated(band[index], arrangement.rotations[index]))
   expect arrangement.voices.map(voice => voice.cells) == moved
   expect band.is_empty() or arrangement.rotations[0] == 0
+  for index, cells in band {
+    expect -cells.size < 2 * arrangement.rotations[index] <= cells.size
+  }
 
   (_, clashes) = model.walk(moved)
   expect clashes <= model.walk(band).1
