@@ -90,3 +90,9 @@ test "no single move improves a group of five to twelve voices either" {
     Rhythm(1 + rng.below(steps / 2), steps).pattern().cells
   }))
 }
+
+test "a long voice is rotated against a short one without a long wait" {
+  long = Rhythm(100_001, 200_000).pattern()
+  bar = Rhythm(5, 16).pattern()
+  expect long.suggest_rotation([bar]) == 1
+}
