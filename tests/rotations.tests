@@ -96,3 +96,29 @@ test "a long voice is rotated against a short one without a long wait" {
   bar = Rhythm(5, 16).pattern()
   expect long.suggest_rotation([bar]) == 1
 }
+
+// Each group of others repeats within 12 steps, or has no factor in common with the voice.
+test "a long voice needs only as many tries as the others can tell apart" {
+  var rng = random.new(7)
+  voice = Pattern(List.filled_by(240_000, _ => rng.below(2) == 0))
+  groups: List<List<Rhythm>> = [
+    [],
+    [Rhythm(1, 4), Rhythm(5, 6)],
+    [Rhythm(5, 12), Rhythm(3, 7)],
+    [Rhythm(1_000, 240_001)],
+    [Rhythm(100_000, 240_000), Rhythm(1, 3)],
+  ]
+
+  others = groups[each(0..groups.size)].map(rhythm => rhythm.pattern())
+  best = List.filled_by(13, index => index - 6).min_by(rotation => {
+    (count_clashes([voice.rotated(rotation)] + others), rotation.abs(), -rotation)
+  })
+
+  expect voice.suggest_rotation(others) == best
+}
+
+test "a group can have a long voice in any place" {
+  var voices: List<Pattern> = [Rhythm(1, 4).pattern(), Rhythm(1, 8).pattern()]
+  voices.insert(each(0..=2), Rhythm(120_000, 240_000).pattern())
+  expect count_clashes(suggest_rotations(voices).voices) == 0
+}
