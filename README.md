@@ -49,7 +49,12 @@ A `Rhythm` is just its `hits`, `steps` and `rotation`, so it can be as long as a
 | `suggest_rotations(voices)` | `rotations` for a whole group, and the rotated `voices`. They move until no single move helps, which isn't always the best possible. The first stays put, so if moving it would help, all the others go the opposite way. |
 | `pattern.recognize()` | `:even(rhythm)` with the smallest rotation that fits, or `:uneven(imbalance)` with the shortest two stretches that differ by two hits or more. |
 
-A rhythm's `is_hit` and `next_hit` take constant time. Suggesting a rotation takes time in proportion to steps × hits, which is about five seconds for 50,000 hits in 100,000 steps. The other calls on a pattern are linear in its length. Nothing walks through a shared cycle, but its length has to fit in an Int.
+A rhythm's `is_hit` and `next_hit` take constant time. Most calls on a pattern are linear in its length, for each layer or voice that they make. These take longer:
+- `count_clashes` compares each pair of voices, which is about five seconds for 10,000 voices of 16 steps.
+- `suggest_rotation` goes through the hits once for each rotation, until the others repeat. That's quick against a short bar. Against an equally long voice it can be steps × hits, which is five to ten seconds for 50,000 hits in 100,000 steps.
+- `suggest_rotations` does that for each voice, and again until none moves.
+
+Nothing walks through a shared cycle, but its length has to fit in an Int. Eight voices of 1,000 to 1,007 steps are already refused.
 
 ## What's proved
 - A rhythm's cycle has exactly the requested hits, and any two equally long stretches of it differ by at most one hit. Its pattern has the same hits on the same steps.
@@ -74,4 +79,4 @@ A rhythm's `is_hit` and `next_hit` take constant time. Suggesting a rotation tak
 ## What's only tested
 - Which `Problem` the other refusals give, and the text of a `Problem` or a rhythm.
 - Which arrangement a group gets, if there are several that no single move improves. A few examples check that.
-- That the calls finish on long cycles. test/large.stet tries two million steps, or 10,000 for a rotation.
+- That the calls finish on long cycles. test/large.stet tries two million steps, or 10,000 for a rotation against an equally long voice.

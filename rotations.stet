@@ -209,31 +209,58 @@ fn clashes_by_rotation(voice: Pattern, others: [Pattern], span: Int) -> List<i12
     cost_repeats(others, step - steps, steps, span)
   }
 
-  var totals = List.filled(steps, i128(0))
+  // Rotations that are a period apart put the hits on the same costs, so only one is counted.
+  period = shortest_period(costs, steps)
+  var totals = List.filled(period, i128(0))
   for step, is_hit in voice.cells {
-    invariant every rotation in 0..steps {
+    invariant every rotation in 0..period {
       totals[rotation] == cost_of_hits(voice, step, rotation, others, laps)
     }
 
     if not is_hit { continue }
-    for rotation in 0..steps {
+    for rotation in 0..period {
       proof cost_fits(voice, step + 1, rotation, others, span)
       totals[rotation] += costs[step + rotation]
     }
   }
 
+  clashes = List.filled_by(steps, rotation => totals[rotation % period])
   prove every rotation: Int {
     every rotated: Pattern {
       if rotated.is_rotation_of(voice, rotation) {
-        totals[rotation.floor_mod(steps)] == clashes_with(rotated, others, span)
+        clashes[rotation.floor_mod(steps)] == clashes_with(rotated, others, span)
       }
     }
   } by {
     rotation_wraps(voice, rotation, rotated)
     costs_add_up(voice, rotation.floor_mod(steps), rotated, others, span)
+    total_repeats(voice, steps, rotation.floor_mod(steps), others, laps, costs, period)
   }
 
-  totals
+  clashes
+}
+
+// Returns the fewest steps after which the costs repeat, given that they do after `steps`. That's
+// a divisor of `steps`, so this tries leaving out each prime factor in turn.
+fn shortest_period(costs: [i128], steps: Size) -> Size {
+  proved require repeats_every(costs, steps)
+  claim repeats_every(costs, result) and result <= steps
+
+  var period = steps, unfactored = steps
+  for factor in 2..steps + 1 {
+    invariant 1 <= unfactored <= period <= steps and repeats_every(costs, period)
+
+    while unfactored % factor == 0 {
+      decreases unfactored
+      invariant 1 <= unfactored <= period <= steps and repeats_every(costs, period)
+
+      unfactored /= factor
+      shorter = period / factor
+      if costs[shorter..] == costs[..costs.size - shorter] { period = shorter }
+    }
+  }
+
+  period
 }
 
 // Tries the rotations in the order 0, 1, -1, 2, -2 and so on, and keeps the first of the best.

@@ -235,6 +235,41 @@ proof fn cost_repeats(others: [Pattern], step: Int, stride: Int, span: Int) {
   }
 }
 
+spec fn repeats_every(costs: [i128], period: Int) -> Bool {
+  0 < period <= costs.size
+    and every step in period..costs.size { costs[step] == costs[step - period] }
+}
+
+proof fn cost_skips_periods(costs: [i128], period: Int, step: Int, rotation: Int) {
+  require repeats_every(costs, period), step >= 0, rotation >= 0, step + rotation < costs.size
+  decreases rotation
+  claim costs[step + rotation] == costs[step + rotation % period]
+
+  if rotation >= period { cost_skips_periods(costs, period, step, rotation - period) }
+}
+
+// If the steps' costs repeat, so does the total for each rotation.
+proof fn total_repeats(
+  voice: Pattern,
+  length: Int,
+  rotation: Int,
+  others: [Pattern],
+  laps: Int,
+  costs: [i128],
+  period: Int,
+) {
+  require repeats_every(costs, period), rotation >= 0, length + rotation <= costs.size
+  require every step, cost in costs { cost == cost_of_step(others, step, voice.cells.size, laps) }
+  decreases max(length, 0)
+  claim cost_of_hits(voice, length, rotation, others, laps)
+    == cost_of_hits(voice, length, rotation % period, others, laps)
+
+  if length > 0 {
+    total_repeats(voice, length - 1, rotation, others, laps, costs, period)
+    cost_skips_periods(costs, period, length - 1, rotation)
+  }
+}
+
 // The clashes among some voices are those of any one of them, plus those among the rest.
 proof fn one_voice_and_the_rest(voices: [Pattern], index: Int, span: Int) {
   require 0 <= index < voices.size

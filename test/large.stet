@@ -24,6 +24,10 @@ fn main() {
   check("unevenness", Pattern(cells).recognize() is :uneven(found) and found.length == 1_000_000)
   check("next hit", Pattern(cells).next_hit(4_000_001_000_000) == 4_000_002_000_000)
 
+  // This has a hit on every fourth step of its first half, so one step later misses the beat.
+  half = Pattern(List.filled_by(2_000_000, step => step < 1_000_000 and step % 4 == 0))
+  check("rotation against a bar", half.suggest_rotation([Rhythm(4, 16).pattern()]) == 1)
+
   voice = Rhythm(3_001, 10_000).pattern()
   check("rotation", count_clashes([voice, voice.rotated(voice.suggest_rotation([voice]))]) == 0)
 
