@@ -62,21 +62,21 @@ Nothing walks through a shared cycle, but its length has to fit in an Int. Eight
 - The next hit is a hit, and none is skipped on the way, from any step.
 - Accents fall only on hits, and each layer has the requested number. With the rests left out, the result of `accents` is a basic rhythm. Each layer of `accent_levels` is what `accents` gives on the layer before.
 - Fitted voices have the requested hits, and share no step with the pattern or with each other. With the taken steps left out, the result of `fit_voice` is a basic rhythm. Each of `fit_voices`' voices is what `fit_voice` gives in the gaps left by the pattern and the earlier voices.
-- Rhythms, accents and voices are refused only if their counts are impossible. `Rhythm` and `accents` then give the right `Problem`, with the right numbers.
+- Rhythms, accents and voices are refused only if their counts are impossible. Rotations are refused only if the shared cycle is too long for an Int. Every refusal gives the right `Problem`, with the right numbers.
 - A pattern has just the cells or symbols that it was made from, and is refused only if there are none or a symbol is unknown. It prints as `x` and `.`, and reads back the same.
 - `count_clashes` gives what a walk through every step of the shared cycle would.
 - A suggested rotation never clashes more than the original, or than any other rotation. In a tie it's the smallest move, and later before earlier.
 - A group's suggested rotations never clash more than the originals, and are all 0 unless they clash less. The first is always 0, and none is more than half its voice's cycle. The search for them ends, and only when rotating any one voice, even the first, wouldn't reduce the group's clashes.
 - A pattern that's called even is exactly the reported rhythm. Every basic rhythm's pattern is called even, with the smallest rotation that fits.
 - A pattern that's called uneven really has the two reported stretches, which differ by two hits or more. They're the first fullest and the first emptiest of their length, and no two shorter stretches differ by more than one hit.
-- No call in the table panics, whatever it's given, apart from `rhythm.pattern()` on a cycle that's too long for memory. That size is checked at run time.
+- No call in the table panics, whatever it's given, unless memory runs out.
 
 ## Where the proofs stop
-- They don't cover running out of memory, or how long a call takes.
+- They don't cover running out of memory, or how long a call takes. `rhythm.pattern()` needs a byte for each step and has no limit, so a cycle that's too long for memory stops the program. Check a length that comes from outside before you call it.
 - Accents are even over the hits, and fitted voices over the free steps. Neither need be even in time.
 - A group's arrangement is one that no single move improves. Moving two voices at once may do better.
 
 ## What's only tested
-- Which `Problem` the other refusals give, and the text of a `Problem` or a rhythm.
+- The text of a `Problem` or a rhythm, and that the first is reported if several counts don't fit.
 - Which arrangement a group gets, if there are several that no single move improves. A few examples check that.
 - That the calls finish on long cycles. test/large.stet tries two million steps, or 10,000 for a rotation against an equally long voice.

@@ -48,6 +48,15 @@ pub fn Pattern.accent_levels(self, counts: [Int]) -> List<Int> fails Problem {
     0 <= count <= if depth == 0 { @hits() } else { counts[depth - 1] }
   }
 
+  // A refusal gives a count that doesn't fit, and the size of the layer before it.
+  claim if fails {
+    fails :does_not_fit(asked)
+      and not (0 <= asked.hits <= asked.room)
+      and any depth, count in counts {
+        asked.hits == count and asked.room == if depth == 0 { @hits() } else { counts[depth - 1] }
+      }
+  }
+
   claim if succeeds {
     result.size == @steps() and every at in 0..@steps() { (result[at] > 0) == @cells[at] }
   }

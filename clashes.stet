@@ -5,6 +5,7 @@ part of evenbeats
 // Returns the number of steps after which voices that start together first line up again.
 pub fn shared_cycle(voices: [Pattern]) -> Int fails Problem {
   claim if succeeds { line_up_after(voices, result) }
+  claim succeeds or fails :cycle_too_long
   claim every span: Int {
     if line_up_after(voices, span) { succeeds and result <= span }
   }
@@ -36,12 +37,12 @@ pub fn shared_cycle(voices: [Pattern]) -> Int fails Problem {
 // Counts the clashes in one shared cycle. Each pair of voices that hit on one step is a clash, so
 // three on one step make three. The time depends on the voices' own lengths, and not on that cycle.
 pub fn count_clashes(voices: [Pattern]) -> Int fails Problem {
-  claim if succeeds { shared_cycle(voices) succeeds }
+  claim (shared_cycle(voices) succeeds) or fails :cycle_too_long
   claim if shared_cycle(voices) returns span {
     if succeeds {
       result == clashes_among(voices, span)
     } else {
-      clashes_among(voices, span) > Int.max_value()
+      fails :too_many_clashes and clashes_among(voices, span) > Int.max_value()
     }
   }
 

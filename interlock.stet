@@ -6,6 +6,10 @@ part of evenbeats
 // rotation counts rests, so 1 moves each hit to the next rest.
 pub fn Pattern.fit_voice(self, hits: Int, rotation: Int = 0) -> Pattern fails Problem {
   claim succeeds == (0 <= hits <= @steps() - @hits())
+  claim if fails {
+    fails :does_not_fit(asked) and asked.hits == hits and asked.room == @steps() - @hits()
+  }
+
   claim if succeeds { result.hits() == hits and result.interlocks_with(self) }
 
   // With the taken steps left out, the voice is a basic rhythm.
@@ -22,6 +26,16 @@ pub fn Pattern.fit_voice(self, hits: Int, rotation: Int = 0) -> Pattern fails Pr
 // voices before it, so the earlier ones get the better choice.
 pub fn Pattern.fit_voices(self, counts: [Int]) -> List<Pattern> fails Problem {
   claim succeeds == (counts.all(count => count >= 0) and counts.sum() <= @steps() - @hits())
+
+  // A refusal gives a count that doesn't fit, and the room that the earlier voices left.
+  claim if fails {
+    fails :does_not_fit(asked)
+      and not (0 <= asked.hits <= asked.room)
+      and any index, count in counts {
+        asked.hits == count and asked.room == @steps() - @hits() - counts[..index].sum()
+      }
+  }
+
   claim if succeeds {
     result.size == counts.size and every index, voice in result {
       voice.hits() == counts[index]
@@ -66,6 +80,7 @@ pub fn Pattern.fit_voices(self, counts: [Int]) -> List<Pattern> fails Problem {
 // Returns the steps on which either pattern has a hit. Use it to fit a voice around both.
 pub fn Pattern.merged(self, other: Pattern) -> Pattern fails Problem {
   claim succeeds == (@steps() == other.steps())
+  claim succeeds or fails :different_lengths
   claim if succeeds {
     result.steps() == @steps()
       and every at in 0..@steps() { result.cells[at] == (@cells[at] or other.cells[at]) }

@@ -7,6 +7,7 @@ pub type Pattern { pub readonly cells: List<Bool> } where cells.size >= 1
 
 pub fn Pattern.new(take cells: List<Bool>) -> Pattern fails Problem {
   claim succeeds == (cells.size > 0)
+  claim succeeds or fails :no_steps
   claim if succeeds { result.cells == cells }
   claim never panics
 
@@ -19,6 +20,14 @@ pub fn Pattern.parse(text: Str) -> Pattern fails Problem {
   claim succeeds
     == (text.size > 0 and text.bytes.all(byte => marks_a_hit(byte) or marks_a_rest(byte)))
   claim if succeeds { result.cells == text.bytes.map(byte => marks_a_hit(byte)) }
+  claim if text.size == 0 { fails :no_steps }
+
+  // A refusal points to the first symbol that's unknown.
+  claim if text.size > 0 and fails {
+    fails :unknown_symbol(step)
+      and text.bytes.find_where(byte => not marks_a_hit(byte) and not marks_a_rest(byte)) == step
+  }
+
   claim never panics
 
   var cells = List<Bool>()
@@ -66,6 +75,7 @@ pub proof fn pattern_reads_back(pattern: Pattern) { claim Pattern.parse(pattern.
 pub fn Rhythm.pattern(self) -> Pattern {
   claim result.steps() == @steps and result.hits() == @hits
   claim every step: Int { result.sounds(step) == @sounds(step) }
+  claim never panics
 
   pattern = Pattern { cells: List.filled_by(@steps, step => @is_hit(step)) }
   proof written_out(self, pattern)
@@ -92,7 +102,9 @@ pub fn Pattern.next_hit(self, from: Int) -> Int? fails Problem {
   }
 
   claim if fails {
-    @hits() > 0 and every step in from..=Int.max_value() { not @sounds(step) }
+    fails :past_last_step
+      and @hits() > 0
+      and every step in from..=Int.max_value() { not @sounds(step) }
   }
 
   claim never panics

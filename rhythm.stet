@@ -51,7 +51,9 @@ pub fn Rhythm.next_hit(self, from: Int) -> Int? fails Problem {
   }
 
   claim if fails {
-    @hits > 0 and every step in from..=Int.max_value() { not @sounds(step) }
+    fails :past_last_step
+      and @hits > 0
+      and every step in from..=Int.max_value() { not @sounds(step) }
   }
 
   claim never panics

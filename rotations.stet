@@ -6,6 +6,7 @@ part of evenbeats
 // picks the smallest move, and later rather than earlier, so it's 0 if no rotation is better.
 pub fn Pattern.suggest_rotation(self, others: [Pattern]) -> Int fails Problem {
   claim succeeds == (shared_cycle([self] + others) succeeds)
+  claim succeeds or fails :cycle_too_long
 
   // It never clashes more than the original, or than any other rotation.
   claim if succeeds and shared_cycle([self] + others) returns span {
@@ -47,6 +48,7 @@ pub data Arrangement { rotations: List<Int>, voices: List<Pattern> }
 // first one keeps the beat, so where it would move, all the others go the opposite way instead.
 pub fn suggest_rotations(voices: [Pattern]) -> Arrangement fails Problem {
   claim succeeds == (shared_cycle(voices) succeeds)
+  claim succeeds or fails :cycle_too_long
   claim if succeeds { result.rearranges(voices) }
   claim if succeeds and voices.size > 0 { result.rotations[0] == 0 }
 

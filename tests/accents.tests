@@ -35,6 +35,7 @@ test "each layer of accents is picked from the one before" {
   expect pattern.accent_levels([]) == [1, 0, 1, 0, 1, 0, 1, 1, 0, 1, 0, 1]
   expect pattern.accent_levels([4, 2, 1]) == [4, 0, 1, 0, 2, 0, 1, 3, 0, 1, 0, 2]
   expect pattern.accent_levels([2, 3]) fails :does_not_fit(Overfill { hits: 3, room: 2 })
+  expect pattern.accent_levels([8, 9]) fails :does_not_fit(Overfill { hits: 8, room: 7 })
 }
 
 test "the levels are what accenting the accents gives" {

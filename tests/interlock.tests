@@ -15,6 +15,7 @@ test "each voice gets the gaps that the earlier ones left" {
 test "a voice that doesn't fit is refused, with the room that was left" {
   tresillo = Rhythm(3, 8).pattern()
   expect tresillo.fit_voices([2, 4]) fails :does_not_fit(Overfill { hits: 4, room: 3 })
+  expect tresillo.fit_voices([6, -1]) fails :does_not_fit(Overfill { hits: 6, room: 5 })
   expect tresillo.fit_voices([each(-1, Int.max_value()), 1]) fails :does_not_fit(_)
 }
 
