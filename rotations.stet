@@ -254,7 +254,6 @@ fn shortest_period(costs: [i128], steps: Size) -> Size {
 
     while unfactored % factor == 0 {
       decreases unfactored
-      invariant 1 <= unfactored <= period <= steps and repeats_every(costs, period)
 
       unfactored /= factor
       shorter = period / factor

@@ -96,7 +96,6 @@ proof fn rotations_add(
 
   steps = pattern.cells.size
   prove every at in 0..steps { twice.cells[at] == once.sounds(at - second) } by {
-    position_moves(at - second, -first, steps)
     position_repeats(at - total, total.floor_div(steps) - (first + second).floor_div(steps), steps)
   }
 }

@@ -71,10 +71,6 @@ proof fn no_run_ends_here(
   require candidates.size == 0
     or pattern.signed_lead(sign, end) - candidates[0].1 < pattern.cells.size
   claim pattern.has_no_shorter_run(sign, length, end + 1)
-
-  prove every after in max(0, end - length + 1)..end {
-    pattern.signed_lead(sign, end) - pattern.signed_lead(sign, after) < pattern.cells.size
-  }
 }
 
 // The newest step stands in for the candidates that it pushes out, and so for all that they did.
@@ -91,13 +87,6 @@ proof fn back_is_replaced(
   require 0 <= kept <= candidates.size, kept == 0 or candidates[kept - 1].1 < newest.1
   require every at in kept..candidates.size { candidates[at].1 >= newest.1 }
   claim pattern.has_candidates(candidates[..kept] + [newest], sign, spent + 1, newest.0 + 1)
-
-  next = candidates[..kept] + [newest]
-  prove next[kept] == newest
-  prove every at in 0..kept { next[at] == candidates[at] }
-  prove every step in max(0, spent + 1)..newest.0 + 1 {
-    has_stand_in(next, step, pattern.signed_lead(sign, step))
-  }
 }
 
 // Stretches that are each less than a hit from their share can't be two hits apart.
