@@ -1,12 +1,7 @@
 # Notes
 
 ## Open questions about the spec
-- **Where does an unrotated rhythm start?** The spec doesn't say, and drum machines disagree. Here it starts on a hit, and each later hit is on its exact time or the first step after it. So 5 in 8 is `x.x.xx.x`, and the cinquillo `x.xx.xx.` is that with a rotation of 6.
-- **What is a clash between voices of different lengths?** Here the voices start together and repeat until they line up again, and each pair of voices that hits on one step of that time is one clash.
-- **Is a further voice even in time, or over the gaps?** Here it's even over the free steps, as accents are over the hits. It can't always be even in time, since the steps that it would need may be taken. But it's sometimes uneven where it needn't be: 6 hits around `x.......` are `.x.xxxxx`, though the basic rhythm `.xxx.xxx` fits. Preferring a basic rhythm would change such voices, and what their rotation means.
-- **Should `rhythm.pattern()` refuse a very long cycle?** The spec gives no limit, so there's none, and `Rhythm(1, Int.max_value()).pattern()` stops the program for lack of memory. It could fail above a limit that the caller may change, and then every caller would have that failure to handle.
-- **Should voices get rotations even if they practically never line up?** Here they're refused once their shared cycle is too long for an Int, as it is for eight lights of 1,000 to 1,007 steps. Comparing them exactly would take slower, unbounded numbers, and rounding could break rule 5.
-- **How long can rotated voices be, and how many?** The spec gives no sizes. Here every rotation that could differ is counted exactly, so two unlike voices of 100,000 steps can take ten seconds, and twice the length takes four times as long. So does twice the number of voices. Much larger ones would need a fast convolution, or a search that may miss the best rotation.
+None.
 
 ## Rules that must always hold
 1. A cycle has exactly the number of hits that I asked for.
@@ -16,10 +11,26 @@
 5. A suggested rotation never clashes more than the original.
 6. The next hit is a hit, and none is skipped on the way to it, however distant the step.
 7. If my pattern is called even, its counts and rotation rebuild it exactly. If it's called uneven, I'm shown two equally long stretches that differ by two hits or more.
+8. A placed voice has exactly the hits that I asked for, and however long it plays, none is on or within the clearance of another voice's hit.
+9. If any rotation of the basic rhythm fits on the free steps, the placed voice is a basic rhythm.
+10. No other choice of free steps drifts less than the placed voice.
 
 ## Other rules
+- An unrotated rhythm starts on a hit, and each later hit is on its exact time or the first step after it. So 5 in 8 is `x.x.xx.x`, and the cinquillo `x.xx.xx.` is that with a rotation of 6.
+- Voices start together and repeat until they line up again. Each pair of voices that hits on one step of that time is one clash.
+- A fitted voice is even over the gaps, even where a basic rhythm would fit. 6 hits around `x.......` are `.x.xxxxx`.
+- Writing out a rhythm has no limit on its length.
+- Rotations are refused once the voices' shared cycle is too long for an Int. Otherwise every rotation that could differ is counted exactly, however long that takes.
 - A cycle may have no hits, but it needs at least one step.
 - A space in a pattern's text is refused, since some people mean a rest by it and others don't.
 - If the next hit or a count of clashes is too large for an Int, the call fails.
 - The stretches shown for an uneven pattern are the first fullest and the first emptiest of their length, and may wrap round the end of the cycle.
 - Two rhythms are equal if their counts and rotations are. To ask whether they sound the same, compare their patterns.
+
+## Placing
+- A step of the new voice is free if, on every repeat, it's more than the clearance away from every hit of the other voices, before or after it, and across the ends of cycles. The clearance is 0 unless I give one. The others may clash among themselves, and the new voice's own hits may be side by side.
+- With k hits in n steps, hit i's offset is its step minus i × n / k, and the drift is the largest offset minus the smallest. Of all choices of free steps, I get the least drift, then the least sum of squared distances from each hit to the next, round the cycle, then the earliest first hit, and then the latest second hit, the latest third and so on.
+- No hits give a silent voice, even if no step is free.
+- Several voices are placed in turn, with one clearance, around the others and those placed before. An earlier voice never moves for a later one, and an empty list gives no voices.
+- A negative clearance is refused first, even for an empty list. Then, voice by voice, fewer than one step is refused, and so are hits that are negative or more than the free steps. Nothing else is, not even a huge clearance or a shared cycle that's too long to count.
+- Up to 256 steps, around a few voices as short, take under a second. 10,000 steps take a few seconds at most if a basic rhythm fits.
