@@ -6,6 +6,7 @@
 pub module
 
 part rhythm, pattern, accents, interlock, clashes, rotations, recognition
+part clearance
 part proofs/cycles
 part proofs/rhythm
 part proofs/pattern

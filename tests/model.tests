@@ -35,3 +35,22 @@ pub fn shortest_uneven_length(cells: [Bool]) -> Int? {
 
   none
 }
+
+// Walks through enough repeats to meet all of each other voice, and looks both ways from each step.
+pub fn free_cells(steps: Int, others: [List<Bool>], clearance: Int) -> List<Bool> {
+  var free = List.filled(steps, true)
+  for other in others {
+    for time in 0..steps * other.size {
+      for near in time - clearance..=time + clearance {
+        if other[near.floor_mod(other.size)] { free[time % steps] = false }
+      }
+    }
+  }
+
+  free
+}
+
+// The cells whose hits are this number's bits, so that counting goes through every pattern.
+pub fn cells_of(bits: Int, steps: Int) -> List<Bool> {
+  List.filled_by(steps, step => ((bits >> step) & 1) == 1)
+}

@@ -1,0 +1,41 @@
+// Tests of the private parts. Those that use the package as a caller would are in tests/.
+
+import ./tests/model { Band, cells_of, free_cells }
+
+test "a step is free only if it misses the others on every repeat" {
+  expect "{free_steps(12, [Pattern.parse("x...............")], 0)}" == ".xxx.xxx.xxx"
+  expect "{free_steps(5, [Pattern.parse("x...")], 0)}" == "....."
+  expect "{free_steps(3, [], 0)}" == "xxx"
+}
+
+test "the clearance reaches both ways, and across the end of a cycle" {
+  expect "{free_steps(16, [Pattern.parse("x.......")], 2)}" == "...xxx.....xxx.."
+  expect "{free_steps(8, [Pattern.parse(".......x")], 1)}" == ".xxxxx.."
+}
+
+test "a huge clearance leaves no step free, unless the others are silent" {
+  expect "{free_steps(8, [Pattern.parse("x.......")], Int.max_value())}" == "........"
+  expect "{free_steps(8, [Pattern.parse("....")], Int.max_value())}" == "xxxxxxxx"
+}
+
+test "the free steps around each short voice are those that a walk finds" {
+  for length in 1..=8 {
+    for bits in 0..1 << length {
+      other = cells_of(bits, length)
+      for steps in 1..=12 {
+        for clearance in [0, 1, 2, 3, 9] {
+          expect free_steps(steps, [Pattern(other)], clearance).cells
+            == free_cells(steps, [other], clearance)
+        }
+      }
+    }
+  }
+}
+
+test "the free steps around several voices are those that a walk finds" (band: Band) {
+  others = band.map(cells => cells)
+  for clearance in 0..=2 {
+    expect free_steps(60, others.map(cells => Pattern(cells)), clearance).cells
+      == free_cells(60, others, clearance)
+  }
+}
