@@ -39,3 +39,18 @@ test "the free steps around several voices are those that a walk finds" (band: B
       == free_cells(60, others, clearance)
   }
 }
+
+test "the least drift of any anchor is the least of any choice, in every small case" {
+  for steps in 1..=9 {
+    for bits in 0..1 << steps {
+      free = cells_of(bits, steps)
+      waits = waits_for(Pattern(free))
+      for hits in 1..=steps {
+        due = due_steps(hits, steps)
+        drifts = List.filled_by(steps, anchor => least_drift(waits[anchor..anchor + steps], due))
+        expect drifts.filter_map(drift => drift).min()
+          == model.choices(free, hits).map(choice => i128(model.drift(choice, steps))).min()
+      }
+    }
+  }
+}

@@ -54,3 +54,21 @@ pub fn free_cells(steps: Int, others: [List<Bool>], clearance: Int) -> List<Bool
 pub fn cells_of(bits: Int, steps: Int) -> List<Bool> {
   List.filled_by(steps, step => ((bits >> step) & 1) == 1)
 }
+
+// Every way to pick this many of the free steps, each in rising order.
+pub fn choices(free: [Bool], hits: Int) -> List<List<Int>> {
+  var picks: List<List<Int>> = [[]]
+  for step, is_free in free {
+    if is_free {
+      picks += picks.filter(pick => pick.size < hits).map(pick => pick + [step])
+    }
+  }
+
+  picks.filter(pick => pick.size == hits)
+}
+
+// The largest offset minus the smallest, multiplied by the number of hits.
+pub fn drift(choice: [Int], steps: Int) -> Int {
+  offsets = List.filled_by(choice.size, hit => choice[hit] * choice.size - hit * steps)
+  (offsets.max() else 0) - (offsets.min() else 0)
+}
