@@ -6,7 +6,7 @@
 pub module
 
 part rhythm, pattern, accents, interlock, clashes, rotations, recognition
-part clearance, drift
+part clearance, drift, routes
 part proofs/cycles
 part proofs/rhythm
 part proofs/pattern

@@ -54,3 +54,25 @@ test "the least drift of any anchor is the least of any choice, in every small c
     }
   }
 }
+
+test "the choice from an anchor is the smoothest that drifts so little, in every small case" {
+  for steps in 1..=9 {
+    for bits in 0..1 << steps {
+      free = cells_of(bits, steps)
+      lap = copy waits_for(Pattern(free))[..steps]
+      for hits in 1..=steps {
+        due = due_steps(hits, steps)
+        drift = least_drift(lap, due) else continue
+        allowed = model.choices(free, hits).filter(choice => {
+          choice[0] == 0
+            and (every hit, step in choice { step * hits >= hit * steps })
+            and model.drift(choice, steps) <= drift
+        })
+
+        found = smoothest(lap, due, drift, steps)
+        expect allowed.has(found)
+        expect allowed.all(choice => model.squares(choice, steps) >= model.squares(found, steps))
+      }
+    }
+  }
+}

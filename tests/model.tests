@@ -72,3 +72,14 @@ pub fn drift(choice: [Int], steps: Int) -> Int {
   offsets = List.filled_by(choice.size, hit => choice[hit] * choice.size - hit * steps)
   (offsets.max() else 0) - (offsets.min() else 0)
 }
+
+// The sum of the squared distances from each hit to the next, and from the last round to the first.
+pub fn squares(choice: [Int], steps: Int) -> Int {
+  var total = 0
+  for hit, step in choice {
+    distance = (choice.get(hit + 1) else (choice[0] + steps)) - step
+    total += distance * distance
+  }
+
+  total
+}
