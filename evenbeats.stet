@@ -6,7 +6,7 @@
 pub module
 
 part rhythm, pattern, accents, interlock, clashes, rotations, recognition
-part clearance, drift, routes
+part placing, clearance, drift, routes
 part proofs/cycles
 part proofs/rhythm
 part proofs/pattern
@@ -25,6 +25,7 @@ pub type Problem =
   | past_last_step
   | cycle_too_long
   | too_many_clashes
+  | negative_clearance
 
 // A number of hits that's negative, or more than the steps that were open to them.
 pub data Overfill { hits: Int, room: Int }
@@ -39,6 +40,7 @@ Problem is Shown {
       :past_last_step => "the next hit is after the last step that an Int can hold"
       :cycle_too_long => "these voices take more steps to line up than an Int can hold"
       :too_many_clashes => "these voices have more clashes than an Int can hold"
+      :negative_clearance => "a clearance can't be negative"
     }
   }
 }

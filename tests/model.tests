@@ -83,3 +83,16 @@ pub fn squares(choice: [Int], steps: Int) -> Int {
 
   total
 }
+
+// Tries every choice of free steps, and ranks them in the ticket's words.
+pub fn placed(free: [Bool], hits: Int) -> List<Bool> {
+  if hits == 0 { return List.filled(free.size, false) }
+  all = choices(free, hits)
+  best = all.min_by(choice => rank(choice, free.size)) else panic("too few free steps")
+  List.filled_by(free.size, step => best.has(step))
+}
+
+// Of two choices, the one with the lower rank is placed.
+pub fn rank(choice: [Int], steps: Int) -> List<Int> {
+  [drift(choice, steps), squares(choice, steps), choice[0]] + choice[1..].map(step => -step)
+}

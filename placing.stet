@@ -1,0 +1,71 @@
+// Placed voices, which are as even in time as the other voices leave room for.
+
+part of evenbeats
+
+// Returns a voice of `hits` in `steps`, whose hits are always more than `clearance` steps from
+// those of the others. Of all such voices it has the least drift, then the least sum of squared
+// distances between its hits, then the earliest first hit, and then the latest second, third and so
+// on.
+pub fn place_voice(hits: Int, steps: Int, others: [Pattern], clearance: Int = 0) -> Pattern
+    fails Problem {
+  if clearance < 0 { fail :negative_clearance }
+  if steps < 1 { fail :no_steps }
+  free = free_steps(steps, others, clearance)
+  check_fit(hits, free.hits())
+
+  var cells = List.filled(steps, false)
+  if hits > 0 {
+    for step in best_choice(hits, free) { cells[step] = true }
+  }
+
+  Pattern { cells }
+}
+
+// Returns the steps that the hits go on, in order.
+fn best_choice(hits: Int, free: Pattern) -> List<Int> {
+  steps = free.steps()
+  due = due_steps(hits, steps)
+  waits = waits_for(free)
+  drifts = List.filled_by(steps, anchor => least_drift(waits[anchor..anchor + steps], due))
+  least = drifts.filter_map(drift => drift).min() else panic("there are enough free steps")
+
+  var best: Candidate? = none
+  for anchor, drift in drifts {
+    if drift != least { continue }
+
+    // With less than a step of drift, each hit can only be where the basic rhythm has it.
+    lap = waits[anchor..anchor + steps]
+    anchored = if least < hits { due } else { smoothest(lap, due, least, steps - anchor) }
+    choice = moved_later(anchored, anchor, steps)
+    candidate = Candidate { squares: sum_of_squares(choice, steps), choice }
+    if best is not some(rival) or candidate.beats(rival) { best = candidate }
+  }
+
+  (best else panic("some anchor has the least drift")).choice
+}
+
+data Candidate { squares: i128, choice: List<Int> }
+
+fn Candidate.beats(self, rival: Candidate) -> Bool {
+  if @squares != rival.squares { return @squares < rival.squares }
+  if @choice[0] != rival.choice[0] { return @choice[0] < rival.choice[0] }
+  @choice > rival.choice
+}
+
+// Moves each hit later, and brings those that pass the end of the cycle round to its front.
+fn moved_later(choice: [Int], distance: Int, steps: Int) -> List<Int> {
+  split = choice.partition_point(step => step + distance < steps)
+  choice[split..].map(step => step + distance - steps)
+    + choice[..split].map(step => step + distance)
+}
+
+fn sum_of_squares(choice: [Int], steps: Int) -> i128 {
+  var total = i128(0), previous = choice[choice.size - 1] - steps
+  for step in choice {
+    distance = i128(step - previous)
+    total += distance * distance
+    previous = step
+  }
+
+  total
+}

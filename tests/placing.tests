@@ -1,0 +1,99 @@
+import evenbeats { Overfill, Pattern, Problem, Rhythm, count_clashes, place_voice }
+import ./model { Band, cells_of }
+
+fn around(other: Str, hits: Int, steps: Int, clearance: Int = 0) -> Text {
+  "{place_voice(hits, steps, [Pattern.parse(other)], clearance)}"
+}
+
+test "with nothing in the way, a voice is the unrotated basic rhythm" {
+  expect "{place_voice(5, 13, [])}" == "x..x..x.x..x."
+  for steps in 1..=40 {
+    for hits in 0..=steps {
+      expect place_voice(hits, steps, []) == Rhythm(hits, steps).pattern()
+    }
+  }
+}
+
+test "a basic rhythm is placed if one fits, though fitting still goes by the gaps" {
+  voice = around("x.....x....x....", 5, 16)
+  expect voice == ".x..x..x..x...x."
+  expect Pattern.parse(voice).recognize() == :even(Rhythm(5, 16, 10))
+  expect around("x.......", 6, 8) == ".xxx.xxx"
+  expect "{Pattern.parse("x.......").fit_voice(6)}" == ".x.xxxxx"
+}
+
+test "the drift counts for more than the squares" {
+  expect around("xxxx...xx.xx...x", 4, 16) == "....x.x.....x.x."
+}
+
+test "a tie in drift goes to the least squares, and then to the latest second hit" {
+  expect around("xxxxxx..........", 4, 16) == "......x..x..x..x"
+  expect around("xxxxx...........", 4, 16) == ".....x...x..x..x"
+}
+
+test "a voice of another length is avoided on every repeat" {
+  kick = "x..............."
+  expect around(kick, 5, 12) == ".x.x..x..x.x"
+  expect around(kick, 10, 12) fails :does_not_fit(Overfill { hits: 10, room: 9 })
+  expect around("x...", 1, 5) fails :does_not_fit(Overfill { hits: 1, room: 0 })
+}
+
+test "a clearance keeps hits away on both sides" {
+  expect around("x.......", 4, 16, clearance: 1) == "..x...x...x...x."
+  expect around("x.......", 3, 16, clearance: 2) == "...x.x......x..."
+  expect around("x.......", 1, 8, clearance: 3) == "....x..."
+  expect around("x.......", 2, 8, clearance: 3) fails :does_not_fit(Overfill { hits: 2, room: 1 })
+}
+
+test "a huge clearance leaves room only for silence, unless the others are silent" {
+  huge = Int.max_value()
+  expect around("x.......", 0, 8, huge) == "........"
+  expect around("x.......", 1, 8, huge) fails :does_not_fit(Overfill { hits: 1, room: 0 })
+  expect around("....", 3, 8, huge) == "x..x..x."
+}
+
+test "the clearance is refused first, then the steps, and then the hits" {
+  expect place_voice(
+    each(-1, 1),
+    each(0, 8),
+    [],
+    each(-1, Int.min_value()),
+  ) fails :negative_clearance
+  expect place_voice(each(-1, 0, 1), each(0, Int.min_value()), []) fails :no_steps
+  hits = each(Int.min_value(), -1, 7, Int.max_value())
+  expect around("x...", hits, 8) fails :does_not_fit(Overfill { hits, room: 6 })
+  expect "{Problem.negative_clearance}" == "a clearance can't be negative"
+}
+
+test "a voice is placed around others whose shared cycle is too long to count" {
+  others = List.filled_by(8, index => Rhythm(1, 4_000 + 4 * index).pattern())
+  expect count_clashes(others) fails :cycle_too_long
+  expect "{place_voice(2, 4, others)}" == ".x.x"
+}
+
+test "the voice is the best of all choices, in every small case" {
+  steps = each(1..=11)
+  for bits in 0..1 << steps {
+    free = cells_of(bits, steps)
+    other = Pattern(free).gaps()
+    for hits in 0..=steps - other.hits() {
+      expect place_voice(hits, steps, [other]).cells == model.placed(free, hits)
+    }
+  }
+}
+
+test "the voice is the best of all choices, around several others" (band: Band) {
+  others = band.map(cells => Pattern(cells))
+  for clearance in 0..=1 {
+    free = model.free_cells(12, band.map(cells => cells), clearance)
+    room = free.count(cell => cell)
+    for hits in 0..=min(room, 3) {
+      expect place_voice(hits, 12, others, clearance).cells == model.placed(free, hits)
+    }
+
+    expect place_voice(room + 1, 12, others, clearance) fails :does_not_fit(Overfill {
+      hits: room + 1,
+      room,
+    })
+  }
+}
