@@ -21,6 +21,23 @@ pub fn place_voice(hits: Int, steps: Int, others: [Pattern], clearance: Int = 0)
   Pattern { cells }
 }
 
+// The size of a voice that's yet to be placed.
+pub data Counts { hits: Int, steps: Int }
+
+// Returns a voice for each of the counts. Each is placed around the others and the voices before
+// it, which never move to make room for it.
+pub fn place_voices(counts: [Counts], others: [Pattern], clearance: Int = 0) -> List<Pattern>
+    fails Problem {
+  if clearance < 0 { fail :negative_clearance }
+
+  var voices = copy others
+  for wanted in counts {
+    voices.push(place_voice(wanted.hits, wanted.steps, voices, clearance))
+  }
+
+  voices.split_off(others.size)
+}
+
 // Returns the steps that the hits go on, in order.
 fn best_choice(hits: Int, free: Pattern) -> List<Int> {
   steps = free.steps()

@@ -1,4 +1,6 @@
-import evenbeats { Overfill, Pattern, Problem, Rhythm, count_clashes, place_voice }
+import evenbeats {
+  Counts, Overfill, Pattern, Problem, Rhythm, count_clashes, place_voice, place_voices,
+}
 import ./model { Band, cells_of }
 
 fn around(other: Str, hits: Int, steps: Int, clearance: Int = 0) -> Text {
@@ -96,4 +98,56 @@ test "the voice is the best of all choices, around several others" (band: Band) 
       room,
     })
   }
+}
+
+fn several_around(other: Str, sizes: [(Int, Int)], clearance: Int = 0) -> List<Text> {
+  counts = sizes.map(((hits, steps)) => Counts { hits, steps })
+  place_voices(counts, [Pattern.parse(other)], clearance).map(voice => "{voice}")
+}
+
+test "each of several voices is placed around those before it" {
+  expect several_around("x.......", [(3, 8), (3, 12), (2, 16)])
+    == [".x..x..x", "..x...x...x.", "...x.......x...."]
+  expect several_around("x.......", [(1, 8), (2, 16)], clearance: 1)
+    == ["..x.....", "....x.......x..."]
+  expect several_around("x.......", []).is_empty()
+}
+
+test "the first voice that can't be placed is refused, with the room that was left" {
+  expect several_around("x.......", [(3, 8), (3, 12), (5, 16)]) fails :does_not_fit(Overfill {
+    hits: 5,
+    room: 4,
+  })
+
+  expect several_around("x...", [(4, 4), (1, 0)]) fails :does_not_fit(Overfill { hits: 4, room: 3 })
+  expect several_around("x...", [(1, 4), (1, 0), (4, 4)]) fails :no_steps
+}
+
+test "a negative clearance is refused before any voice, and even with none" {
+  expect several_around("x...", [], clearance: -1) fails :negative_clearance
+  expect several_around("x...", [(1, 0)], clearance: -1) fails :negative_clearance
+}
+
+type Few = Int where 0 <= it <= 3
+
+test "several voices are those that trying every choice gives in turn" (
+  sizes: List<(Few, Few)>,
+  is_spaced: Bool,
+) {
+  counts = sizes.map(((hits, bars)) => Counts { hits, steps: [4, 8, 12, 16][bars] })
+  other = Pattern.parse("x.......")
+  clearance = Int(is_spaced)
+  var voices: List<List<Bool>> = [other.cells]
+  for Counts { hits, steps } in counts {
+    free = model.free_cells(steps, voices, clearance)
+    room = free.count(cell => cell)
+    if hits > room {
+      expect place_voices(counts, [other], clearance) fails :does_not_fit(Overfill { hits, room })
+      return
+    }
+
+    voices.push(model.placed(free, hits))
+  }
+
+  expect place_voices(counts, [other], clearance).map(voice => voice.cells) == voices[1..]
 }
