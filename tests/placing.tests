@@ -151,3 +151,31 @@ test "several voices are those that trying every choice gives in turn" (
 
   expect place_voices(counts, [other], clearance).map(voice => voice.cells) == voices[1..]
 }
+
+// Ties are rare at random, so this goes through runs of taken steps, which make many.
+test "ties are settled as trying every choice would, around runs in longer cycles" {
+  steps = each(12, 14, 15, 16, 18, 20, 24)
+  for bar in [steps, steps / 2] {
+    for open in 3..=min(bar - 1, 10 * bar / steps) {
+      for rotation in 0..bar {
+        other = Pattern(List.filled_by(bar, step => step >= open)).rotated(rotation)
+        free = model.free_cells(steps, [other.cells], 0)
+        for hits in 0..=free.count(cell => cell) {
+          expect place_voice(hits, steps, [other]).cells == model.placed(free, hits)
+        }
+      }
+    }
+  }
+}
+
+test "a few free steps of a long cycle are chosen as trying every choice would" (
+  picks: List<u8>,
+  length: u8,
+) {
+  steps = Int(length) + 1
+  var free = List.filled(steps, false)
+  for pick in picks.first_items(10) { free[pick % steps] = true }
+  for hits in 0..=free.count(cell => cell) {
+    expect place_voice(hits, steps, [Pattern(free).gaps()]).cells == model.placed(free, hits)
+  }
+}
