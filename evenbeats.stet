@@ -15,6 +15,7 @@ part proofs/clashes
 part proofs/recognition
 part proofs/runs
 part proofs/bounds
+part proofs/clearance
 
 // Why a request was refused.
 pub type Problem =
