@@ -9,14 +9,29 @@ part of evenbeats
 
 // Returns the steps of the unrotated basic rhythm, which are the earliest that aren't early.
 fn due_steps(hits: Int, steps: Int) -> List<Int> {
+  proved require 0 < hits <= steps <= 1 << 48
+  claim result.size == hits and are_due(result, steps)
+
   List.filled_by(hits, hit => Int((i128(hit) * steps + hits - 1) / hits))
 }
 
 // For each step of two cycles, returns how long it is until a free step, or else until their end.
 // Any one cycle of this is called a *lap*, and is the view from the anchor that it starts on.
 fn waits_for(free: Pattern) -> List<Int> {
+  claim result.size == 2 * free.cells.size and are_waits(result)
+  claim every step, wait in result { (wait == 0) == free.sounds(step) }
+
   var waits = List.filled(2 * free.steps(), 0), wait = 0
   for step in reverse 0..waits.size {
+    invariant waits.size == 2 * free.cells.size
+    invariant wait == if step < waits.size { waits[step] } else { 0 }
+    invariant every done in step..waits.size {
+      0 <= waits[done] <= waits.size - done
+        and (waits[done] == 0) == free.sounds(done)
+        and (done + waits[done] == waits.size or free.sounds(done + waits[done]))
+        and every taken in done..done + waits[done] { not free.sounds(taken) }
+    }
+
     wait = if free.is_hit(step) { 0 } else { wait + 1 }
     waits[step] = wait
   }
@@ -27,18 +42,103 @@ fn waits_for(free: Pattern) -> List<Int> {
 // Returns the least drift of the choices that are anchored at the start of this lap, or none if
 // there aren't any. Each hit takes the first step that it can, since waiting helps no later one.
 fn least_drift(lap: [Int], due: [Int]) -> i128? {
+  proved require are_waits(lap) and are_due(due, lap.size)
+  claim if result is some(least) { has_tour(lap, due.size, least) }
+  claim every tour: [Int] {
+    if is_tour(tour, lap, due.size) { result is some(least) and least <= drift_of(tour, lap.size) }
+  }
+
   if lap[0] > 0 { return none }
 
   var drift = i128(0), after_last = 0
+  spec var found: [Int] = []
   for hit, due_step in due {
+    invariant found.size == hit and after_last == if hit == 0 { 0 } else { found[hit - 1] + 1 }
+    invariant 0 <= after_last <= lap.size and drift >= 0 and (hit == 0 or found[0] == 0)
+    invariant every done, step in found {
+      0 <= step < after_last
+        and lap[step] == 0
+        and 0 <= step * due.size - done * lap.size <= drift
+        and every earlier in 0..done { found[earlier] < step }
+    }
+
+    invariant every tour: [Int] {
+      if is_tour(tour, lap, due.size) {
+        after_last <= tour[min(hit, due.size - 1)] + Int(hit == due.size)
+          and drift <= drift_of(tour, lap.size)
+      }
+    }
+
+    prove every tour: [Int] {
+      if is_tour(tour, lap, due.size) { due_step <= tour[hit] < lap.size and lap[tour[hit]] == 0 }
+    } by {
+      due_is_earliest(due, tour, hit, lap.size)
+    }
+
     earliest = max(due_step, after_last)
     if earliest >= lap.size { return none }
     step = earliest + lap[earliest]
     if step >= lap.size { return none }
 
+    prove every tour: [Int] {
+      if is_tour(tour, lap, due.size) {
+        step <= tour[hit] and step * due.size - hit * lap.size <= drift_of(tour, lap.size)
+      }
+    } by {
+      prove offset(tour, hit, lap.size) - offset(tour, 0, lap.size) <= drift_of(tour, lap.size)
+    }
+
+    spec found = found + [step]
     drift = max(drift, i128(step) * due.size - i128(hit) * lap.size)
     after_last = step + 1
   }
 
+  proof tour_is_found(found, lap, drift)
   drift
+}
+
+// At least one step of the cycle, with each after the one before.
+pub spec fn is_rising(choice: [Int], steps: Int) -> Bool {
+  choice.size > 0 and every hit, step in choice {
+    0 <= step < steps and every earlier in 0..hit { choice[earlier] < step }
+  }
+}
+
+// How far a hit is after its exact time, multiplied by the number of hits.
+pub spec fn offset(choice: [Int], hit: Int, steps: Int) -> Int {
+  require 0 <= hit < choice.size
+
+  choice[hit] * choice.size - hit * steps
+}
+
+// The largest offset minus the smallest.
+pub spec fn drift_of(choice: [Int], steps: Int) -> Int {
+  require choice.size > 0
+
+  offset(choice, latest_hit(choice, choice.size, steps), steps)
+    - offset(choice, earliest_hit(choice, choice.size, steps), steps)
+}
+
+// Of the first `count` hits, one with the largest offset.
+pub spec fn latest_hit(choice: [Int], count: Int, steps: Int) -> Int {
+  require 0 < count <= choice.size
+  decreases count
+  claim 0 <= result < count
+  claim every hit in 0..count { offset(choice, hit, steps) <= offset(choice, result, steps) }
+
+  if count == 1 { return 0 }
+  rival = latest_hit(choice, count - 1, steps)
+  if offset(choice, count - 1, steps) > offset(choice, rival, steps) { count - 1 } else { rival }
+}
+
+// Of the first `count` hits, one with the smallest offset.
+pub spec fn earliest_hit(choice: [Int], count: Int, steps: Int) -> Int {
+  require 0 < count <= choice.size
+  decreases count
+  claim 0 <= result < count
+  claim every hit in 0..count { offset(choice, hit, steps) >= offset(choice, result, steps) }
+
+  if count == 1 { return 0 }
+  rival = earliest_hit(choice, count - 1, steps)
+  if offset(choice, count - 1, steps) < offset(choice, rival, steps) { count - 1 } else { rival }
 }

@@ -16,6 +16,7 @@ part proofs/recognition
 part proofs/runs
 part proofs/bounds
 part proofs/clearance
+part proofs/drift
 
 // Why a request was refused.
 pub type Problem =

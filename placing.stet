@@ -40,6 +40,8 @@ pub fn place_voices(counts: [Counts], others: [Pattern], clearance: Int = 0) -> 
 
 // Returns the steps that the hits go on, in order.
 fn best_choice(hits: Int, free: Pattern) -> List<Int> {
+  proved require 0 < hits <= free.hits()
+
   steps = free.steps()
   due = due_steps(hits, steps)
   waits = waits_for(free)

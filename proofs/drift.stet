@@ -1,0 +1,45 @@
+// Shows that taking each hit as early as it can go gives the least drift from an anchor.
+
+part of evenbeats
+
+// Each hit is on its exact time, or the first step after it.
+spec fn are_due(due: [Int], steps: Int) -> Bool {
+  0 < due.size <= steps and every hit, step in due {
+    0 <= step < steps and 0 <= offset(due, hit, steps) < due.size
+  }
+}
+
+// A wait of 0 is a free step, and any other leads to the next one.
+spec fn are_waits(waits: [Int]) -> Bool {
+  every step, wait in waits {
+    0 <= wait <= 1 << 48
+      and (step + wait >= waits.size or waits[step + wait] == 0)
+      and every taken in step..min(step + wait, waits.size) { waits[taken] != 0 }
+  }
+}
+
+// A *tour* is a choice of free steps as it's seen from its anchor.
+spec fn is_tour(tour: [Int], lap: [Int], hits: Int) -> Bool {
+  tour.size == hits
+    and is_rising(tour, lap.size)
+    and tour[0] == 0
+    and every hit, step in tour { lap[step] == 0 and offset(tour, hit, lap.size) >= 0 }
+}
+
+spec fn is_tour_within(tour: [Int], lap: [Int], hits: Int, drift: Int) -> Bool {
+  is_tour(tour, lap, hits) and every hit in 0..hits { offset(tour, hit, lap.size) <= drift }
+}
+
+spec fn has_tour(lap: [Int], hits: Int, drift: Int) -> Bool {
+  any tour: [Int] { is_tour_within(tour, lap, hits, drift) }
+}
+
+proof fn tour_is_found(tour: [Int], lap: [Int], drift: Int) {
+  require is_tour_within(tour, lap, tour.size, drift), tour.size <= lap.size <= 1 << 48
+  claim has_tour(lap, tour.size, drift)
+}
+
+proof fn due_is_earliest(due: [Int], tour: [Int], hit: Int, steps: Int) {
+  require are_due(due, steps), tour.size == due.size, 0 <= hit < due.size
+  claim (offset(tour, hit, steps) >= 0) == (due[hit] <= tour[hit])
+}
