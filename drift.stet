@@ -43,7 +43,7 @@ fn waits_for(free: Pattern) -> List<Int> {
 // there aren't any. Each hit takes the first step that it can, since waiting helps no later one.
 fn least_drift(lap: [Int], due: [Int]) -> i128? {
   proved require are_waits(lap) and are_due(due, lap.size)
-  claim if result is some(least) { has_tour(lap, due.size, least) }
+  claim if result is some(least) { 0 <= least <= 1 << 96 and has_tour(lap, due.size, least) }
   claim every tour: [Int] {
     if is_tour(tour, lap, due.size) { result is some(least) and least <= drift_of(tour, lap.size) }
   }
@@ -54,7 +54,7 @@ fn least_drift(lap: [Int], due: [Int]) -> i128? {
   spec var found: [Int] = []
   for hit, due_step in due {
     invariant found.size == hit and after_last == if hit == 0 { 0 } else { found[hit - 1] + 1 }
-    invariant 0 <= after_last <= lap.size and drift >= 0 and (hit == 0 or found[0] == 0)
+    invariant 0 <= after_last <= lap.size and 0 <= drift <= 1 << 96 and (hit == 0 or found[0] == 0)
     invariant every done, step in found {
       0 <= step < after_last
         and lap[step] == 0

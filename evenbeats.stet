@@ -17,6 +17,7 @@ part proofs/runs
 part proofs/bounds
 part proofs/clearance
 part proofs/drift
+part proofs/routes
 
 // Why a request was refused.
 pub type Problem =

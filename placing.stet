@@ -52,15 +52,13 @@ fn best_choice(hits: Int, free: Pattern) -> List<Int> {
   for anchor, drift in drifts {
     if drift != least { continue }
 
-    // With less than a step of drift, each hit can only be where the basic rhythm has it. With
-    // more, one of a choice's anchors is just before a taken step, or they could all move on and
-    // drift less.
-    is_basic = least < hits
-    if not is_basic and waits[anchor + 1] == 0 { continue }
+    // With a step of drift or more, one of a choice's anchors is just before a taken step, or they
+    // could all move on and drift less. So the other anchors have nothing new to find.
+    if least >= hits and waits[anchor + 1] == 0 { continue }
 
     lap = waits[anchor..anchor + steps]
-    anchored = if is_basic { copy due } else { smoothest(lap, due, least, steps - anchor) }
-    choice = moved_later(anchored, anchor, steps)
+    tour = smoothest(lap, due, least, steps - anchor)
+    choice = moved_later(tour, anchor, steps)
     candidate = Candidate { squares: sum_of_squares(choice, steps), choice }
     if best is not some(rival) or candidate.beats(rival) { best = candidate }
   }

@@ -15,44 +15,101 @@ data Route {
 data Entry { step: Int, hit: Int }
 
 // Returns the smoothest of the choices that are anchored at the start of this lap and drift no more
-// than `drift`. There has to be one. The voice's own cycle starts again on step `restart`.
+// than `drift`. The voice's own cycle starts again on step `restart`.
 fn smoothest(lap: [Int], due: [Int], drift: i128, restart: Int) -> List<Int> {
+  proved require are_due(due, lap.size) and has_tour(lap, due.size, drift)
+  proved require 0 <= drift <= 1 << 96 and 0 < restart <= lap.size
+  claim is_smoothest(result, lap, due.size, drift, restart)
+
   hits = due.size
+
+  // With less than a step of drift, each hit can only be where the basic rhythm has it.
+  if drift < hits {
+    proof only_tour_is_smoothest(lap, due, drift, restart)
+    return copy due
+  }
+
   var routes = List.filled(hits + 1, List<Route>())
   routes[hits] = [
     Route { step: lap.size, squares: 0, entry: Entry { step: lap.size, hit: hits }, next: 0 },
   ]
 
+  spec search = Search { lap, hits, drift, restart }
   for hit in reverse 0..hits {
-    latest = Int(min((i128(hit) * lap.size + drift) / hits, lap.size - 1))
-    var found = List<Route>()
-    for step in due[hit]..latest + 1 {
-      if lap[step] == 0 and best_route(hit, step, routes[hit + 1], restart) is some(route) {
-        found.push(route)
-      }
-    }
+    invariant search.is_done_from(routes, hit)
 
-    routes[hit] = found
+    routes[hit] = routes_from(hit, routes[hit + 1], lap, due, drift, restart)
   }
 
   // The anchor is on step 0, so it's the first of hit 0's routes.
-  var choice = List<Int>(), at = 0
+  proof anchor_has_a_route(search, routes)
+  var tour = List<Int>(), at = 0
+  spec var path: [Int] = [0]
   for hit in 0..hits {
-    choice.push(routes[hit][at].step)
-    at = routes[hit][at].next
+    invariant tour.size == hit and search.leads_along(routes, path, tour) and path[hit] == at
+
+    route = routes[hit][at]
+    tour.push(route.step)
+    at = route.next
+    spec path = path + [at]
   }
 
-  choice
+  proof path_is_smoothest(search, routes, path, tour)
+  tour
+}
+
+// Returns a route from each step that this hit could be on, in order, given the next hit's routes.
+fn routes_from(
+  hit: Int,
+  onward: [Route],
+  lap: [Int],
+  due: [Int],
+  drift: i128,
+  restart: Int,
+) -> List<Route> {
+  spec search = Search { lap, hits: due.size, drift, restart }
+
+  proved require are_due(due, lap.size) and 0 <= hit < due.size and 0 <= drift <= 1 << 96
+  proved require are_in_order(onward, lap.size)
+  claim search.has_routes(result, hit, onward, lap.size)
+
+  latest = Int(min((i128(hit) * lap.size + drift) / due.size, lap.size - 1))
+  prove every step in 0..lap.size {
+    search.allows(hit, step) == (due[hit] <= step <= latest and lap[step] == 0)
+  }
+
+  var routes = List<Route>()
+  for step in due[hit]..latest + 1 {
+    invariant search.has_routes(routes, hit, onward, step)
+
+    if lap[step] == 0 and best_route(hit, step, onward, restart) is some(route) {
+      prove route.squares <= lap.size * (lap.size - step)
+      routes.push(route)
+    }
+  }
+
+  routes
 }
 
 // Returns the best route from this hit on this step, or none if the next hit can't come after it.
 fn best_route(hit: Int, step: Int, onward: [Route], restart: Int) -> Route? {
+  proved require 0 <= step and 0 <= hit and every rest in onward { rest.is_small() }
+  claim (result is none) == every rest in onward { rest.step <= step }
+  claim if result is some(route) {
+    route.step == step and route.is_best_of(onward, onward.size, hit, restart)
+  }
+
   var best: Route? = none
   for next, rest in onward {
+    invariant (best is none) == every done in 0..next { onward[done].step <= step }
+    invariant if best is some(route) {
+      route.step == step and route.is_best_of(onward, next, hit, restart)
+    }
+
     if rest.step <= step { continue }
-    distance = i128(rest.step - step)
+    distance = rest.step - step
     entry = if step >= restart { Entry { step, hit } } else { rest.entry }
-    route = Route { step, squares: distance * distance + rest.squares, entry, next }
+    route = Route { step, squares: i128(distance) * distance + rest.squares, entry, next }
 
     // If nothing else tells two routes apart, the one whose next hit is later wins.
     if best is not some(rival) or not rival.beats(route) { best = route }
@@ -65,5 +122,27 @@ fn best_route(hit: Int, step: Int, onward: [Route], restart: Int) -> Route? {
 // hits there are between the anchor and that first hit, the fewer follow it, and the later they
 // are.
 fn Route.beats(self, rival: Route) -> Bool {
-  (@squares, @entry.step, -@entry.hit) < (rival.squares, rival.entry.step, -rival.entry.hit)
+  if @squares != rival.squares { return @squares < rival.squares }
+  if @entry.step != rival.entry.step { return @entry.step < rival.entry.step }
+  @entry.hit > rival.entry.hit
 }
+
+// The sum of the squared distances from each hit to the next, and from the last round to the first.
+pub spec fn squares_of(choice: [Int], steps: Int) -> Int { squares_from(choice, 0, steps) }
+
+pub spec fn squares_from(choice: [Int], hit: Int, steps: Int) -> Int {
+  require 0 <= hit <= choice.size
+  decreases choice.size - hit
+
+  if hit == choice.size { return 0 }
+  square(step_of(choice, hit + 1, steps) - choice[hit]) + squares_from(choice, hit + 1, steps)
+}
+
+// The step that a hit is on. The one after the last is the first again, a cycle later.
+pub spec fn step_of(choice: [Int], hit: Int, steps: Int) -> Int {
+  require 0 <= hit <= choice.size and choice.size > 0
+
+  if hit < choice.size { choice[hit] } else { choice[0] + steps }
+}
+
+pub spec fn square(number: Int) -> Int { number * number }

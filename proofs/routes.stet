@@ -1,0 +1,275 @@
+// Shows that following the best route from each hit gives the smoothest tour.
+
+part of evenbeats
+
+// What `Route.beats` compares.
+spec data Rank { squares: Int, entry_step: Int, entry_hit: Int }
+
+spec fn Rank.beats(self, rival: Rank) -> Bool {
+  @squares < rival.squares
+    or (@squares == rival.squares and @entry_step < rival.entry_step)
+    or (@squares == rival.squares
+      and @entry_step == rival.entry_step
+      and @entry_hit > rival.entry_hit)
+}
+
+// The rank of going from a hit on `step` to one on `next_step`, and on from there with this rank.
+spec fn Rank.preceded(self, hit: Int, step: Int, next_step: Int, restart: Int) -> Rank {
+  Rank {
+    squares: square(next_step - step) + @squares,
+    entry_step: if step >= restart { step } else { @entry_step },
+    entry_hit: if step >= restart { hit } else { @entry_hit },
+  }
+}
+
+spec fn Route.rank(self) -> Rank {
+  Rank { squares: @squares, entry_step: @entry.step, entry_hit: @entry.hit }
+}
+
+// The rank of a tour, from this hit on.
+spec fn rank_from(tour: [Int], hit: Int, steps: Int, restart: Int) -> Rank {
+  require 0 <= hit <= tour.size
+  decreases tour.size - hit
+  claim result.squares == squares_from(tour, hit, steps)
+
+  if hit == tour.size {
+    return Rank { squares: 0, entry_step: steps, entry_hit: hit }
+  }
+
+  rank_from(tour, hit + 1, steps, restart)
+    .preceded(hit, tour[hit], step_of(tour, hit + 1, steps), restart)
+}
+
+spec fn is_never_earlier(choice: [Int], rival: [Int]) -> Bool {
+  choice.size == rival.size and every hit, step in choice { step >= rival[hit] }
+}
+
+// No rival has a better rank, and none with the same rank only moves hits later.
+spec fn is_smoothest(tour: [Int], lap: [Int], hits: Int, drift: Int, restart: Int) -> Bool {
+  is_tour_within(tour, lap, hits, drift) and every rival: [Int] {
+    if is_tour_within(rival, lap, hits, drift) { holds_off(tour, rival, lap.size, restart) }
+  }
+}
+
+spec fn holds_off(tour: [Int], rival: [Int], steps: Int, restart: Int) -> Bool {
+  rank = rank_from(tour, 0, steps, restart)
+  rival_rank = rank_from(rival, 0, steps, restart)
+  not rival_rank.beats(rank)
+    and if rival_rank == rank and is_never_earlier(rival, tour) { rival == tour }
+}
+
+proof fn only_tour_is_smoothest(lap: [Int], due: [Int], drift: Int, restart: Int) {
+  require are_due(due, lap.size), has_tour(lap, due.size, drift), drift < due.size
+  claim is_smoothest(due, lap, due.size, drift, restart)
+
+  prove every tour: [Int] {
+    if is_tour_within(tour, lap, due.size, drift) { tour == due }
+  } by {
+    steady_tour_is_due(tour, due, lap.size)
+  }
+}
+
+proof fn steady_tour_is_due(tour: [Int], due: [Int], steps: Int) {
+  require are_due(due, steps), tour.size == due.size
+  require every hit in 0..tour.size { 0 <= offset(tour, hit, steps) < tour.size }
+  claim tour == due
+
+  prove every hit in 0..tour.size { tour[hit] == due[hit] }
+}
+
+// Adding another distance to it won't overflow.
+spec fn Route.is_small(self) -> Bool { @step <= 1 << 48 and 0 <= @squares <= 1 << 96 }
+
+spec fn are_in_order(routes: [Route], steps: Int) -> Bool {
+  every at, route in routes {
+    0 <= route.step <= steps
+      and 0 <= route.squares <= steps * (steps - route.step)
+      and every earlier in 0..at { routes[earlier].step < route.step }
+  }
+}
+
+// The route goes on by the best of the first `count` onward routes, and the last of any that tie.
+spec fn Route.is_best_of(self, onward: [Route], count: Int, hit: Int, restart: Int) -> Bool {
+  0 <= @next < count <= onward.size
+    and onward[@next].step > @step
+    and @rank() == onward[@next].rank().preceded(hit, @step, onward[@next].step, restart)
+    and every at in 0..count {
+      if onward[at].step > @step {
+        rival = onward[at].rank().preceded(hit, @step, onward[at].step, restart)
+        @rank().beats(rival) or (@rank() == rival and at <= @next)
+      }
+    }
+}
+
+// What `smoothest` was asked.
+spec data Search { lap: [Int], hits: Int, drift: Int, restart: Int }
+
+spec fn Search.allows(self, hit: Int, step: Int) -> Bool {
+  0 <= step < @lap.size and @lap[step] == 0 and 0 <= step * @hits - hit * @lap.size <= @drift
+}
+
+// These are the hit's best routes, from each step before `end` that has one.
+spec fn Search.has_routes(self, routes: [Route], hit: Int, onward: [Route], end: Int) -> Bool {
+  are_in_order(routes, @lap.size)
+    and (every route in routes {
+      route.step < end
+        and @allows(hit, route.step)
+        and route.is_best_of(onward, onward.size, hit, @restart)
+    })
+    and every step in 0..end {
+      if @allows(hit, step) and (any rest in onward { rest.step > step }) {
+        any route in routes { route.step == step }
+      }
+    }
+}
+
+spec fn Search.is_done_from(self, routes: [List<Route>], first: Int) -> Bool {
+  0 <= first <= @hits
+    and @hits > 0
+    and routes.size == @hits + 1
+    and routes[@hits].size == 1
+    and routes[@hits][0].step == @lap.size
+    and routes[@hits][0].rank() == Rank { squares: 0, entry_step: @lap.size, entry_hit: @hits }
+    and every hit in first..@hits { @has_routes(routes[hit], hit, routes[hit + 1], @lap.size) }
+}
+
+// The path has the position of each of the tour's routes, and of the one after.
+spec fn Search.leads_along(self, routes: [List<Route>], path: [Int], tour: [Int]) -> Bool {
+  tour.size < routes.size
+    and path.size == tour.size + 1
+    and (every hit, at in path { 0 <= at < routes[hit].size })
+    and routes[0][path[0]].step == 0
+    and every hit, step in tour {
+      routes[hit][path[hit]].step == step and routes[hit][path[hit]].next == path[hit + 1]
+    }
+}
+
+spec fn position_of(routes: [Route], step: Int) -> Int {
+  routes.find_where(route => route.step == step) else -1
+}
+
+// Each hit of any tour has a route that's at least as good as the rest of that tour.
+proof fn routes_match_any_tour(search: Search, routes: [List<Route>], tour: [Int], hit: Int) {
+  require search.is_done_from(routes, 0), 0 <= hit <= search.hits
+  require is_tour_within(tour, search.lap, search.hits, search.drift)
+  decreases search.hits - hit
+
+  spec steps = search.lap.size
+  spec at = position_of(routes[hit], step_of(tour, hit, steps))
+  claim 0 <= at < routes[hit].size and routes[hit][at].step == step_of(tour, hit, steps)
+  claim not rank_from(tour, hit, steps, search.restart).beats(routes[hit][at].rank())
+
+  if hit < search.hits {
+    routes_match_any_tour(search, routes, tour, hit + 1)
+    prove search.has_routes(routes[hit], hit, routes[hit + 1], steps)
+    prove search.allows(hit, tour[hit])
+    prove any route in routes[hit] { route.step == tour[hit] }
+    prove routes[hit][at].is_best_of(routes[hit + 1], routes[hit + 1].size, hit, search.restart)
+  }
+}
+
+proof fn anchor_has_a_route(search: Search, routes: [List<Route>]) {
+  require search.is_done_from(routes, 0), has_tour(search.lap, search.hits, search.drift)
+  claim routes[0].size > 0 and routes[0][0].step == 0
+
+  prove every tour: [Int] {
+    if is_tour_within(tour, search.lap, search.hits, search.drift) {
+      routes[0].size > 0 and routes[0][0].step == 0
+    }
+  } by {
+    routes_match_any_tour(search, routes, tour, 0)
+    prove search.has_routes(routes[0], 0, routes[1], search.lap.size)
+  }
+}
+
+proof fn path_has_its_rank(
+  search: Search,
+  routes: [List<Route>],
+  path: [Int],
+  tour: [Int],
+  hit: Int,
+) {
+  require search.is_done_from(routes, 0), search.leads_along(routes, path, tour)
+  require tour.size == search.hits, 0 <= hit <= tour.size
+  decreases tour.size - hit
+
+  spec steps = search.lap.size
+  claim routes[hit][path[hit]].step == step_of(tour, hit, steps)
+  claim routes[hit][path[hit]].rank() == rank_from(tour, hit, steps, search.restart)
+  claim every later in hit + 1..tour.size { tour[hit] < tour[later] }
+  claim if hit < tour.size { search.allows(hit, tour[hit]) }
+
+  if hit < tour.size {
+    path_has_its_rank(search, routes, path, tour, hit + 1)
+    prove search.has_routes(routes[hit], hit, routes[hit + 1], steps)
+    prove routes[hit][path[hit]].is_best_of(
+      routes[hit + 1],
+      routes[hit + 1].size,
+      hit,
+      search.restart,
+    )
+  }
+}
+
+// If a rival is level with the path at this hit, and only moves hits later, it stays on the path.
+proof fn rival_stays_on_path(
+  search: Search,
+  routes: [List<Route>],
+  path: [Int],
+  tour: [Int],
+  rival: [Int],
+  hit: Int,
+) {
+  spec steps = search.lap.size
+
+  require search.is_done_from(routes, 0), search.leads_along(routes, path, tour)
+  require is_tour_within(rival, search.lap, search.hits, search.drift),
+    is_never_earlier(rival, tour)
+  require 0 <= hit < tour.size, rival[hit] == tour[hit]
+  require rank_from(rival, hit, steps, search.restart)
+    == rank_from(tour, hit, steps, search.restart)
+  decreases tour.size - hit
+
+  claim every later in hit..tour.size { rival[later] == tour[later] }
+
+  if hit + 1 < tour.size {
+    path_has_its_rank(search, routes, path, tour, hit)
+    routes_match_any_tour(search, routes, rival, hit + 1)
+    onward = routes[hit + 1]
+    prove search.has_routes(routes[hit], hit, onward, steps)
+    prove search.has_routes(onward, hit + 1, routes[hit + 2], steps)
+    prove routes[hit][path[hit]].is_best_of(onward, onward.size, hit, search.restart)
+    prove position_of(onward, rival[hit + 1]) <= path[hit + 1]
+    prove rival[hit + 1] == tour[hit + 1]
+    rival_stays_on_path(search, routes, path, tour, rival, hit + 1)
+  }
+}
+
+proof fn path_is_smoothest(search: Search, routes: [List<Route>], path: [Int], tour: [Int]) {
+  require search.is_done_from(routes, 0), search.leads_along(routes, path, tour)
+  require tour.size == search.hits
+  claim is_smoothest(tour, search.lap, search.hits, search.drift, search.restart)
+
+  steps = search.lap.size
+  prove every hit in 0..tour.size {
+    search.allows(hit, tour[hit]) and every later in hit + 1..tour.size { tour[hit] < tour[later] }
+  } by {
+    path_has_its_rank(search, routes, path, tour, hit)
+  }
+
+  prove is_tour_within(tour, search.lap, search.hits, search.drift)
+  path_has_its_rank(search, routes, path, tour, 0)
+  prove search.has_routes(routes[0], 0, routes[1], steps)
+  prove every rival: [Int] {
+    if is_tour_within(rival, search.lap, search.hits, search.drift) {
+      holds_off(tour, rival, steps, search.restart)
+    }
+  } by {
+    routes_match_any_tour(search, routes, rival, 0)
+    prove position_of(routes[0], 0) == path[0]
+    if rank_from(rival, 0, steps, search.restart) == rank_from(tour, 0, steps, search.restart)
+        and is_never_earlier(rival, tour) {
+      rival_stays_on_path(search, routes, path, tour, rival, 0)
+    }
+  }
+}
