@@ -18,6 +18,7 @@ part proofs/bounds
 part proofs/clearance
 part proofs/drift
 part proofs/routes
+part proofs/moves
 
 // Why a request was refused.
 pub type Problem =

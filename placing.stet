@@ -59,6 +59,7 @@ fn best_choice(hits: Int, free: Pattern) -> List<Int> {
     lap = waits[anchor..anchor + steps]
     tour = smoothest(lap, due, least, steps - anchor)
     choice = moved_later(tour, anchor, steps)
+    proof moving_keeps_shape(tour, anchor, steps)
     candidate = Candidate { squares: sum_of_squares(choice, steps), choice }
     if best is not some(rival) or candidate.beats(rival) { best = candidate }
   }
@@ -76,17 +77,26 @@ fn Candidate.beats(self, rival: Candidate) -> Bool {
 
 // Moves each hit later, and brings those that pass the end of the cycle round to its front.
 fn moved_later(choice: [Int], distance: Int, steps: Int) -> List<Int> {
+  proved require is_rising(choice, steps) and 0 <= distance < steps <= 1 << 48
+  claim result == moved(choice, distance, steps)
+
   split = choice.partition_point(step => step + distance < steps)
   choice[split..].map(step => step + distance - steps)
     + choice[..split].map(step => step + distance)
 }
 
 fn sum_of_squares(choice: [Int], steps: Int) -> i128 {
-  var total = i128(0), previous = choice[choice.size - 1] - steps
-  for step in choice {
-    distance = i128(step - previous)
-    total += distance * distance
-    previous = step
+  proved require is_rising(choice, steps) and steps <= 1 << 48
+  claim result == squares_of(choice, steps)
+
+  var total = i128(0), next = choice[0] + steps
+  for hit, step in reverse choice {
+    invariant next == step_of(choice, hit, steps) and total == squares_from(choice, hit, steps)
+    invariant 0 <= total <= steps * (choice[0] + steps - next)
+
+    distance = next - step
+    total += i128(distance) * distance
+    next = step
   }
 
   total

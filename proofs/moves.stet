@@ -1,0 +1,109 @@
+// Shows that a choice has the same drift and squares wherever its cycle is taken to start.
+
+part of evenbeats
+
+// How many of the hits come before this step.
+spec fn hits_before(choice: [Int], end: Int) -> Int {
+  claim 0 <= result <= choice.size
+
+  choice.find_where(step => step >= end) else choice.size
+}
+
+// What `moved_later` returns.
+spec fn moved(choice: [Int], distance: Int, steps: Int) -> [Int] {
+  claim result.size == choice.size
+
+  split = hits_before(choice, steps - distance)
+  choice[split..].map(step => step + distance - steps)
+    + choice[..split].map(step => step + distance)
+}
+
+// Which hit of a choice this one was, before the hits from `split` on came round to the front.
+spec fn source(hit: Int, split: Int, hits: Int) -> Int {
+  if hit + split < hits { hit + split } else { hit + split - hits }
+}
+
+spec fn is_moved(after: [Int], before: [Int], split: Int, distance: Int, steps: Int) -> Bool {
+  after.size == before.size and 0 <= split <= before.size and every hit, step in after {
+    step
+      == before[source(hit, split, before.size)]
+        + distance
+        - if hit + split < before.size { steps } else { 0 }
+  }
+}
+
+proof fn moving_renumbers(choice: [Int], distance: Int, steps: Int) {
+  require is_rising(choice, steps), 0 <= distance <= steps
+
+  spec split = hits_before(choice, steps - distance)
+  claim every hit, step in choice { (hit < split) == (step + distance < steps) }
+  claim is_moved(moved(choice, distance, steps), choice, split, distance, steps)
+  claim is_rising(moved(choice, distance, steps), steps)
+}
+
+proof fn moving_shifts_offsets(
+  after: [Int],
+  before: [Int],
+  split: Int,
+  distance: Int,
+  steps: Int,
+  hit: Int,
+) {
+  require is_moved(after, before, split, distance, steps), 0 <= hit < after.size
+  claim offset(after, hit, steps)
+    == offset(before, source(hit, split, before.size), steps)
+      + (distance - steps) * before.size
+      + split * steps
+}
+
+proof fn moving_keeps_drift(after: [Int], before: [Int], split: Int, distance: Int, steps: Int) {
+  require is_moved(after, before, split, distance, steps), before.size > 0
+  claim drift_of(after, steps) == drift_of(before, steps)
+
+  hits = before.size
+  moving_shifts_offsets(after, before, split, distance, steps, latest_hit(after, hits, steps))
+  moving_shifts_offsets(after, before, split, distance, steps, earliest_hit(after, hits, steps))
+  latest = source(latest_hit(before, hits, steps), hits - split, hits)
+  earliest = source(earliest_hit(before, hits, steps), hits - split, hits)
+  moving_shifts_offsets(after, before, split, distance, steps, latest)
+  moving_shifts_offsets(after, before, split, distance, steps, earliest)
+}
+
+proof fn moving_renumbers_squares(
+  after: [Int],
+  before: [Int],
+  split: Int,
+  distance: Int,
+  steps: Int,
+  hit: Int,
+) {
+  require is_moved(after, before, split, distance, steps), 0 <= hit <= before.size
+  decreases before.size - hit
+  claim squares_from(after, hit, steps) + squares_from(before, split, steps)
+    == if hit + split < before.size {
+      squares_from(before, hit + split, steps) + squares_from(before, 0, steps)
+    } else {
+      squares_from(before, hit + split - before.size, steps)
+    }
+
+  if hit < before.size {
+    moving_renumbers_squares(after, before, split, distance, steps, hit + 1)
+    was = source(hit, split, before.size)
+    prove step_of(after, hit + 1, steps) - after[hit]
+      == step_of(before, was + 1, steps) - before[was]
+  }
+}
+
+proof fn moving_keeps_shape(choice: [Int], distance: Int, steps: Int) {
+  require is_rising(choice, steps), 0 <= distance <= steps
+
+  spec after = moved(choice, distance, steps)
+  claim is_rising(after, steps)
+  claim drift_of(after, steps) == drift_of(choice, steps)
+  claim squares_of(after, steps) == squares_of(choice, steps)
+
+  split = hits_before(choice, steps - distance)
+  moving_renumbers(choice, distance, steps)
+  moving_keeps_drift(after, choice, split, distance, steps)
+  moving_renumbers_squares(after, choice, split, distance, steps, 0)
+}
