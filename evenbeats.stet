@@ -19,6 +19,7 @@ part proofs/clearance
 part proofs/drift
 part proofs/routes
 part proofs/moves
+part proofs/anchors
 
 // Why a request was refused.
 pub type Problem =

@@ -59,7 +59,7 @@ fn best_choice(hits: Int, free: Pattern) -> List<Int> {
     lap = waits[anchor..anchor + steps]
     tour = smoothest(lap, due, least, steps - anchor)
     choice = moved_later(tour, anchor, steps)
-    proof moving_keeps_shape(tour, anchor, steps)
+    proof smoothest_is_best(free, lap, anchor, least, tour)
     candidate = Candidate { squares: sum_of_squares(choice, steps), choice }
     if best is not some(rival) or candidate.beats(rival) { best = candidate }
   }
@@ -100,4 +100,15 @@ fn sum_of_squares(choice: [Int], steps: Int) -> i128 {
   }
 
   total
+}
+
+// The choice has the smaller sum of squares, or else the earlier first hit, or else the later hit
+// where the two first differ.
+pub spec fn is_smoother(choice: [Int], rival: [Int], steps: Int) -> Bool {
+  require choice.size > 0 and rival.size > 0
+
+  squares = squares_of(choice, steps)
+  rival_squares = squares_of(rival, steps)
+  if squares != rival_squares { return squares < rival_squares }
+  choice[0] < rival[0] or (choice[0] == rival[0] and choice > rival)
 }
