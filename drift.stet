@@ -18,8 +18,7 @@ fn due_steps(hits: Int, steps: Int) -> List<Int> {
 // For each step of two cycles, returns how long it is until a free step, or else until their end.
 // Any one cycle of this is called a *lap*, and is the view from the anchor that it starts on.
 fn waits_for(free: Pattern) -> List<Int> {
-  claim result.size == 2 * free.cells.size and are_waits(result)
-  claim every step, wait in result { (wait == 0) == free.sounds(step) }
+  claim free.has_waits(result) and are_waits(result)
 
   var waits = List.filled(2 * free.steps(), 0), wait = 0
   for step in reverse 0..waits.size {
@@ -43,10 +42,7 @@ fn waits_for(free: Pattern) -> List<Int> {
 // there aren't any. Each hit takes the first step that it can, since waiting helps no later one.
 fn least_drift(lap: [Int], due: [Int]) -> i128? {
   proved require are_waits(lap) and are_due(due, lap.size)
-  claim if result is some(least) { 0 <= least <= 1 << 96 and has_tour(lap, due.size, least) }
-  claim every tour: [Int] {
-    if is_tour(tour, lap, due.size) { result is some(least) and least <= drift_of(tour, lap.size) }
-  }
+  claim is_least_drift(result, lap, due.size)
 
   if lap[0] > 0 { return none }
 

@@ -20,6 +20,7 @@ part proofs/drift
 part proofs/routes
 part proofs/moves
 part proofs/anchors
+part proofs/placing
 
 // Why a request was refused.
 pub type Problem =

@@ -41,30 +41,63 @@ pub fn place_voices(counts: [Counts], others: [Pattern], clearance: Int = 0) -> 
 // Returns the steps that the hits go on, in order.
 fn best_choice(hits: Int, free: Pattern) -> List<Int> {
   proved require 0 < hits <= free.hits()
+  claim free.offers(result, hits)
+  claim every rival: [Int] {
+    if free.offers(rival, hits) { not is_better(rival, result, free.cells.size) }
+  }
 
   steps = free.steps()
   due = due_steps(hits, steps)
   waits = waits_for(free)
   drifts = List.filled_by(steps, anchor => least_drift(waits[anchor..anchor + steps], due))
+  prove free.has_drifts(drifts, waits, hits)
+  proof some_anchor_has_a_drift(free, drifts, waits, hits)
   least = drifts.filter_map(drift => drift).min() else panic("there are enough free steps")
+  prove is_least_of(drifts, least)
+  proof least_is_least(free, drifts, waits, hits, least)
 
   var best: Candidate? = none
   for anchor, drift in drifts {
+    invariant if best is some(kept) { free.has_candidate(kept, hits, least) }
+    invariant every done in 0..anchor {
+      if free.is_searched(done, drifts, hits, least) {
+        best is some(kept) and free.has_none_smoother(kept.choice, done, least)
+      }
+    }
+
     if drift != least { continue }
 
     // With a step of drift or more, one of a choice's anchors is just before a taken step, or they
     // could all move on and drift less. So the other anchors have nothing new to find.
     if least >= hits and waits[anchor + 1] == 0 { continue }
 
-    lap = waits[anchor..anchor + steps]
-    tour = smoothest(lap, due, least, steps - anchor)
-    choice = moved_later(tour, anchor, steps)
-    proof smoothest_is_best(free, lap, anchor, least, tour)
-    candidate = Candidate { squares: sum_of_squares(choice, steps), choice }
+    candidate = best_from(anchor, free, waits, due, least)
+    if best is some(rival) {
+      proof the_smoother_covers_both(free, candidate.choice, rival.choice, least)
+    }
+
     if best is not some(rival) or candidate.beats(rival) { best = candidate }
   }
 
-  (best else panic("some anchor has the least drift")).choice
+  winner = best else panic("some anchor has the least drift")
+  proof searched_anchors_are_enough(free, drifts, waits, least, winner.choice)
+  winner.choice
+}
+
+// Returns the best of the choices that have this anchor, and drift no more than `drift`.
+fn best_from(anchor: Int, free: Pattern, waits: [Int], due: [Int], drift: i128) -> Candidate {
+  proved require 0 <= anchor < free.cells.size and free.has_waits(waits)
+  proved require are_due(due, free.cells.size)
+  proved require is_least_drift(drift, waits[anchor..anchor + free.cells.size], due.size)
+  claim free.has_candidate(result, due.size, drift)
+  claim free.has_none_smoother(result.choice, anchor, drift)
+
+  steps = free.steps()
+  lap = waits[anchor..anchor + steps]
+  tour = smoothest(lap, due, drift, steps - anchor)
+  proof smoothest_is_best(free, lap, anchor, drift, tour)
+  choice = moved_later(tour, anchor, steps)
+  Candidate { squares: sum_of_squares(choice, steps), choice }
 }
 
 data Candidate { squares: i128, choice: List<Int> }
@@ -100,6 +133,19 @@ fn sum_of_squares(choice: [Int], steps: Int) -> i128 {
   }
 
   total
+}
+
+// The choice drifts less than its rival, or as much but is smoother.
+pub spec fn is_better(choice: [Int], rival: [Int], steps: Int) -> Bool {
+  require choice.size > 0 and rival.size > 0
+
+  drift_of(choice, steps) < drift_of(rival, steps)
+    or (drift_of(choice, steps) == drift_of(rival, steps) and is_smoother(choice, rival, steps))
+}
+
+// The steps that its hits are on, in order.
+pub spec fn Pattern.hit_steps(self) -> [Int] {
+  range_list(0, @cells.size).filter(step => @cells[step])
 }
 
 // The choice has the smaller sum of squares, or else the earlier first hit, or else the later hit

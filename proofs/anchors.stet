@@ -28,6 +28,8 @@ spec fn seen_from(choice: [Int], hit: Int, steps: Int) -> [Int] {
 
 // No choice with this anchor, and no more than this drift, is smoother than `best`.
 spec fn Pattern.has_none_smoother(self, best: [Int], anchor: Int, drift: Int) -> Bool {
+  opaque
+
   every rival: [Int] {
     every hit in 0..rival.size {
       if @offers(rival, best.size)
@@ -216,6 +218,7 @@ proof fn choice_holds_off(
   choice_is_a_tour(free, lap, rival, rival_hit, drift)
   tour = seen_from(best, hit, steps)
   rival_tour = seen_from(rival, rival_hit, steps)
+  hits_have_room(rival_tour, 0, steps)
   prove holds_off(tour, rival_tour, steps, steps - best[hit])
   if hit == rival_hit and is_never_earlier(rival, best) {
     prove is_never_earlier(rival_tour, tour)

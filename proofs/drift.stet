@@ -31,7 +31,17 @@ spec fn is_tour_within(tour: [Int], lap: [Int], hits: Int, drift: Int) -> Bool {
 }
 
 spec fn has_tour(lap: [Int], hits: Int, drift: Int) -> Bool {
+  opaque
+
   any tour: [Int] { is_tour_within(tour, lap, hits, drift) }
+}
+
+// Some tour drifts this little and none drifts less, or else there's no tour.
+spec fn is_least_drift(drift: i128?, lap: [Int], hits: Int) -> Bool {
+  (if drift is some(least) { 0 <= least <= 1 << 96 and has_tour(lap, hits, least) })
+    and every tour: [Int] {
+      if is_tour(tour, lap, hits) { drift is some(least) and least <= drift_of(tour, lap.size) }
+    }
 }
 
 proof fn tour_is_found(tour: [Int], lap: [Int], drift: Int) {

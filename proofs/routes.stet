@@ -52,6 +52,8 @@ spec fn is_smoothest(tour: [Int], lap: [Int], hits: Int, drift: Int, restart: In
 }
 
 spec fn holds_off(tour: [Int], rival: [Int], steps: Int, restart: Int) -> Bool {
+  opaque
+
   rank = rank_from(tour, 0, steps, restart)
   rival_rank = rank_from(rival, 0, steps, restart)
   not rival_rank.beats(rank)
