@@ -8,17 +8,45 @@ part of evenbeats
 // on.
 pub fn place_voice(hits: Int, steps: Int, others: [Pattern], clearance: Int = 0) -> Pattern
     fails Problem {
+  spec room = room_for(steps, others, clearance)
+  claim succeeds == (clearance >= 0 and steps >= 1 and 0 <= hits <= room)
+  claim if clearance < 0 { fails :negative_clearance }
+  claim if clearance >= 0 and steps < 1 { fails :no_steps }
+  claim if clearance >= 0 and steps >= 1 and fails {
+    fails :does_not_fit(asked) and asked.hits == hits and asked.room == room
+  }
+
+  claim if succeeds { result.steps() == steps and result.hits() == hits }
+  claim if succeeds {
+    every other in others { result.stays_clear_of(other, clearance) }
+  }
+
+  // No other choice of free steps drifts less, or wins by the rules for ties.
+  claim if succeeds and hits > 0 {
+    is_choice(result.hit_steps(), hits, steps, others, clearance) and every rival: [Int] {
+      if is_choice(rival, hits, steps, others, clearance) {
+        drift_of(result.hit_steps(), steps) <= drift_of(rival, steps)
+          and not is_better(rival, result.hit_steps(), steps)
+      }
+    }
+  }
+
+  claim terminates
+  claim never panics
+
   if clearance < 0 { fail :negative_clearance }
   if steps < 1 { fail :no_steps }
   free = free_steps(steps, others, clearance)
+  proof room_is_counted(free, steps, others, clearance)
   check_fit(hits, free.hits())
 
-  var cells = List.filled(steps, false)
-  if hits > 0 {
-    for step in best_choice(hits, free) { cells[step] = true }
+  choice = if hits == 0 { List<Int>() } else { best_choice(hits, free) }
+  voice = pattern_of(choice, steps)
+  prove every other in others { voice.stays_clear_of(other, clearance) } by {
+    free_hits_stay_clear(voice, other, clearance)
   }
 
-  Pattern { cells }
+  voice
 }
 
 // The size of a voice that's yet to be placed.
@@ -133,6 +161,51 @@ fn sum_of_squares(choice: [Int], steps: Int) -> i128 {
   }
 
   total
+}
+
+// Returns a pattern with hits on just these steps.
+fn pattern_of(choice: [Int], steps: Int) -> Pattern {
+  proved require steps > 0 and (choice.is_empty() or is_rising(choice, steps))
+  claim result.steps() == steps and result.hits() == choice.size and result.hit_steps() == choice
+  claim every step, cell in result.cells { cell == choice.has(step) }
+
+  var cells = List.filled(steps, false)
+  for hit, step in choice {
+    invariant cells.size == steps and every at, cell in cells { cell == choice[..hit].has(at) }
+
+    cells[step] = true
+  }
+
+  pattern = Pattern { cells }
+  proof hits_are_the_choice(pattern, choice)
+  pattern
+}
+
+// The number of free steps.
+pub spec fn room_for(steps: Int, others: [Pattern], clearance: Int) -> Int {
+  range_list(0, steps).count(step => is_free(step, steps, others, clearance))
+}
+
+// However long they play, each hit of one is more than `clearance` steps from each of the other's.
+pub spec fn Pattern.stays_clear_of(self, other: Pattern, clearance: Int) -> Bool {
+  every step: Int {
+    every other_step: Int {
+      if @sounds(step) and other.sounds(other_step) { (step - other_step).abs() > clearance }
+    }
+  }
+}
+
+// These are that many free steps, in order.
+pub spec fn is_choice(
+  choice: [Int],
+  hits: Int,
+  steps: Int,
+  others: [Pattern],
+  clearance: Int,
+) -> Bool {
+  choice.size == hits
+    and is_rising(choice, steps)
+    and every step in choice { is_free(step, steps, others, clearance) }
 }
 
 // The choice drifts less than its rival, or as much but is smoother.

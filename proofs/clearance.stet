@@ -116,3 +116,32 @@ proof fn folding_finds_meetings(
     widening_repeats(other, wide, step + repeat * steps, clearance)
   }
 }
+
+proof fn room_is_counted(free: Pattern, end: Int, others: [Pattern], clearance: Int) {
+  spec steps = free.cells.size
+
+  require every step, cell in free.cells { cell == is_free(step, steps, others, clearance) }
+  require 0 <= end <= steps
+  decreases end
+
+  claim free.cells[..end].count(cell => cell)
+    == range_list(0, end).count(step => is_free(step, steps, others, clearance))
+
+  if end > 0 { room_is_counted(free, end - 1, others, clearance) }
+}
+
+proof fn free_hits_stay_clear(voice: Pattern, other: Pattern, clearance: Int) {
+  spec steps = voice.cells.size
+
+  require every step, cell in voice.cells {
+    if cell { misses(other, step, steps, clearance) }
+  }
+
+  claim voice.stays_clear_of(other, clearance)
+
+  prove every step: Int {
+    if voice.sounds(step) { not other.comes_near(step, clearance) }
+  } by {
+    prove not other.comes_near(step.floor_mod(steps) + step.floor_div(steps) * steps, clearance)
+  }
+}

@@ -19,6 +19,20 @@ proof fn hits_are_listed(pattern: Pattern, end: Int) {
   }
 }
 
+proof fn hits_are_the_choice(pattern: Pattern, choice: [Int]) {
+  require choice.is_empty() or is_rising(choice, pattern.cells.size)
+  require every step, cell in pattern.cells { cell == choice.has(step) }
+  claim pattern.hit_steps() == choice and pattern.hits() == choice.size
+
+  hits_are_listed(pattern, pattern.cells.size)
+  filter_is(range_list(0, pattern.cells.size), step => pattern.cells[step])
+  prove every step in choice { pattern.hit_steps().has(step) } by {
+    prove range_list(0, pattern.cells.size)[step] == step and pattern.cells[step]
+  }
+
+  same_members_sorted(pattern.hit_steps(), choice, (a, b) => a < b)
+}
+
 spec fn Pattern.has_waits(self, waits: [Int]) -> Bool {
   waits.size == 2 * @cells.size and every step, wait in waits { (wait == 0) == @sounds(step) }
 }
