@@ -21,6 +21,7 @@ part proofs/routes
 part proofs/moves
 part proofs/anchors
 part proofs/placing
+part proofs/basic
 
 // Why a request was refused.
 pub type Problem =

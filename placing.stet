@@ -31,6 +31,15 @@ pub fn place_voice(hits: Int, steps: Int, others: [Pattern], clearance: Int = 0)
     }
   }
 
+  // If any rotation of the basic rhythm fits, the voice is a basic rhythm.
+  claim if succeeds {
+    every rhythm: Rhythm {
+      if rhythm.hits == hits and rhythm.steps == steps and rhythm.is_free_of(others, clearance) {
+        any basic: Rhythm { basic.plays(result) }
+      }
+    }
+  }
+
   claim terminates
   claim never panics
 
@@ -44,6 +53,14 @@ pub fn place_voice(hits: Int, steps: Int, others: [Pattern], clearance: Int = 0)
   voice = pattern_of(choice, steps)
   prove every other in others { voice.stays_clear_of(other, clearance) } by {
     free_hits_stay_clear(voice, other, clearance)
+  }
+
+  prove every rhythm: Rhythm {
+    if rhythm.hits == hits and rhythm.steps == steps and rhythm.is_free_of(others, clearance) {
+      any basic: Rhythm { basic.plays(voice) }
+    }
+  } by {
+    best_is_basic(free, rhythm, choice, voice)
   }
 
   voice
@@ -192,6 +209,13 @@ pub spec fn Pattern.stays_clear_of(self, other: Pattern, clearance: Int) -> Bool
     every other_step: Int {
       if @sounds(step) and other.sounds(other_step) { (step - other_step).abs() > clearance }
     }
+  }
+}
+
+// Each of its hits is on a free step.
+pub spec fn Rhythm.is_free_of(self, others: [Pattern], clearance: Int) -> Bool {
+  every step in 0..@steps {
+    if @sounds(step) { is_free(step, @steps, others, clearance) }
   }
 }
 

@@ -1,0 +1,93 @@
+// Shows that the basic rhythms are the choices that drift by less than a step.
+
+part of evenbeats
+
+// What `due_steps` returns for this rhythm.
+spec fn Rhythm.due_steps(self) -> [Int] {
+  require @hits > 0
+
+  range_list(0, @hits).map(hit => (hit * @steps).ceil_div(@hits))
+}
+
+proof fn fitting_rhythm_is_a_choice(free: Pattern, rhythm: Rhythm) {
+  spec steps = rhythm.steps
+
+  require rhythm.hits > 0, free.cells.size == steps
+  require every step in 0..steps {
+    if rhythm.sounds(step) { free.cells[step] }
+  }
+
+  spec choice = moved(rhythm.due_steps(), rhythm.rotation, steps)
+  claim free.offers(choice, rhythm.hits) and drift_of(choice, steps) < rhythm.hits
+
+  due = rhythm.due_steps()
+  prove every hit, step in due {
+    0 <= step < steps and 0 <= offset(due, hit, steps) < rhythm.hits
+  }
+
+  prove is_rising(due, steps)
+  prove every hit, step in due { free.sounds(rhythm.rotation + step) } by {
+    each_hit_is_on_time(rhythm, hit)
+    at = rhythm.rotation + step
+    rhythm_repeats(rhythm, at.floor_mod(steps), at.floor_div(steps))
+  }
+
+  moved_steps_are_free(free, rhythm.rotation, due)
+  moving_keeps_shape(due, rhythm.rotation, steps)
+}
+
+// From the anchor, each hit's offset is the rhythm's phase on its step.
+proof fn steady_choice_is_played(choice: [Int], anchor: Int, rhythm: Rhythm, step: Int) {
+  spec steps = rhythm.steps
+  spec hits = rhythm.hits
+
+  require choice.size == hits,
+    is_rising(choice, steps),
+    is_anchored(choice, anchor, steps, hits - 1)
+  require rhythm.rotation == choice[anchor], 0 <= step < steps
+
+  claim rhythm.sounds(step) == choice.has(step)
+
+  start = offset(choice, anchor, steps)
+  if choice.find(step) is some(hit) {
+    phase = offset(choice, hit, steps) - start
+    position_is((step - rhythm.rotation) * hits, steps, hit - anchor, phase)
+  } else if rhythm.sounds(step) {
+    hit = anchor + ((step - rhythm.rotation) * hits).floor_div(steps)
+    prove step * hits - hit * steps == start + rhythm.phase_at(step)
+    prove offset(choice, 0, steps) - hits < start <= offset(choice, hits - 1, steps)
+    prove -hits < start <= steps - hits
+    prove 0 <= hit < hits
+    prove 0 <= offset(choice, hit, steps) - start < hits
+    prove choice[hit] == step
+  }
+}
+
+proof fn best_is_basic(free: Pattern, fitting: Rhythm, best: [Int], voice: Pattern) {
+  spec steps = fitting.steps
+  spec hits = fitting.hits
+
+  require free.cells.size == steps, voice.cells.size == steps, best.size == hits
+  require every step in 0..steps {
+    if fitting.sounds(step) { free.cells[step] }
+  }
+
+  require every step, cell in voice.cells { cell == best.has(step) }
+  require hits == 0 or (is_rising(best, steps) and free.has_none_below(drift_of(best, steps), hits))
+
+  claim any basic: Rhythm { basic.plays(voice) }
+
+  if hits == 0 {
+    prove fitting.plays(voice)
+  } else {
+    fitting_rhythm_is_a_choice(free, fitting)
+    none_is_below(free, moved(fitting.due_steps(), fitting.rotation, steps), drift_of(best, steps))
+    anchor = earliest_hit(best, hits, steps)
+    basic = Rhythm { hits, steps, rotation: best[anchor] }
+    prove every step in 0..steps { voice.cells[step] == basic.sounds(step) } by {
+      steady_choice_is_played(best, anchor, basic, step)
+    }
+
+    prove basic.plays(voice)
+  }
+}
