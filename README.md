@@ -1,10 +1,10 @@
 # evenbeats
-A Stet package that spreads hits over a cycle as evenly as whole steps allow, for drum machines, blinking lights and duty cycles. It builds these Euclidean rhythms, accents them, fits more voices into their gaps, rotates voices apart, and recognizes patterns that are already even.
+A Stet package that spreads hits over a cycle as evenly as whole steps allow, for drum machines, blinking lights and duty cycles. It builds these Euclidean rhythms, accents them, fits or places more voices among them, rotates voices apart, and recognizes patterns that are already even.
 
 Add it to your program with `stet add PATH/TO/THIS/FOLDER me/evenbeats`, and then:
 
 ```stet
-import me/evenbeats { Pattern, Rhythm, count_clashes }
+import me/evenbeats { Pattern, Rhythm, count_clashes, place_voice }
 
 fn main() {
   rhythm = Rhythm(5, 13)
@@ -17,6 +17,10 @@ fn main() {
   bell = Rhythm(3, 13).pattern()
   moved = bell.rotated(bell.suggest_rotation([drum]))
   Console.print("{count_clashes([drum, bell])} to {count_clashes([drum, moved])}")  // 1 to 0
+
+  kick = Rhythm(1, 16).pattern()
+  Console.print("{place_voice(5, 12, [kick])}")  // .x.x..x..x.x
+  Console.print("{place_voice(3, 16, [kick], clearance: 2)}")  // ...x....x....x..
 
   match Pattern.parse("x.xx.xx.").recognize() {
     :even(found) => Console.print("{found}")  // 5 in 8, rotated by 6
@@ -43,6 +47,8 @@ A `Rhythm` is just its `hits`, `steps` and `rotation`, so it can be as long as a
 | `pattern.accent_levels(counts)` | Nested accents, as a level for each step: 0 for a rest, 1 for a plain hit, and one more for each accent. |
 | `pattern.fit_voice(hits, rotation = 0)` | A voice that's spread evenly over its rests. The rotation counts rests. |
 | `pattern.fit_voices(counts)` | Several voices, each in the gaps left by those before it. |
+| `place_voice(hits, steps, others, clearance = 0)` | A voice that's as even in time as it can be, while it stays more than `clearance` steps from the hits of the others, which may have any lengths. |
+| `place_voices(counts, others, clearance = 0)` | A voice for each `Counts { hits, steps }`, placed in turn around the others and those before it. |
 | `shared_cycle(voices)` | The number of steps until voices of any lengths line up again. |
 | `count_clashes(voices)` | How often, in that time, a pair of them hit on one step. |
 | `pattern.suggest_rotation(others)` | The rotation that clashes least with the others. In a tie it's the smallest move, and later before earlier. |
@@ -54,7 +60,23 @@ A rhythm's `is_hit` and `next_hit` take constant time. Most calls on a pattern a
 - `suggest_rotation` goes through the hits once for each rotation, until the others repeat. That's quick against a short bar. Against an equally long voice it can be steps × hits, which is five to ten seconds for 50,000 hits in 100,000 steps.
 - `suggest_rotations` does that for each voice, and again until none moves.
 
-Nothing walks through a shared cycle, but its length has to fit in an Int. Eight voices of 1,000 to 1,007 steps are already refused.
+Nothing walks through a shared cycle, but to count clashes or suggest rotations, its length has to fit in an Int. Eight voices of 1,000 to 1,007 steps are already refused.
+
+## Placing or fitting
+**Place** a voice if it should sound even in time, if the voices have different lengths, or if it needs a clearance. **Fit** it if it should be spread over the gaps of one pattern, if you want to rotate it from gap to gap, or if the cycle is too long to place, since fitting takes linear time. Around `x.....x....x....`, five fitted hits are `.x..x...x.x...x.`, and five placed ones are the basic rhythm `.x..x..x..x...x.`.
+
+A placed voice uses only *free* steps, which on every repeat are more than the clearance from each of the others' hits. Lengths with a small common divisor leave few: no step of 5 is free around `x...`. With k hits in n steps, hit i's *offset* is its step minus i × n / k, and the *drift* is the largest offset minus the smallest. Of all choices of free steps, the voice has:
+1. the least drift;
+2. then the least sum of squared distances from each hit to the next, round the cycle;
+3. then the earliest first hit, the latest second hit, the latest third, and so on.
+
+A negative clearance is refused first. Then each voice in turn is refused if it has no steps, or if its hits are negative or more than its free steps.
+
+What placing a voice costs:
+- Finding the free steps takes its length plus the other's, for each other voice, whatever the clearance. Earlier voices count too, so a list of 1,000 voices of 10,000 steps takes about 35 seconds.
+- If a basic rhythm fits, the search takes steps × hits. That's under a second for 10,000 steps, and about 45 seconds for 50,000 hits in 100,000 steps.
+- If none fits, it also takes hits × drift², with the drift in steps, for each starting point that it tries. There's at most one for each run of taken steps. The slowest that we found for 256 steps took 0.02 seconds. In 10,000 steps, 7,001 hits around `x...` take about a second and a half. Around a run of 5,000 taken steps, 100 hits take 2 seconds, and 1,000 take 20. If every fourth step is taken as well, 100 take 35.
+- It needs about 50 bytes for each step and each hit, and if no basic rhythm fits, up to 100 × hits × drift more.
 
 ## What's proved
 - A rhythm's cycle has exactly the requested hits, and any two equally long stretches of it differ by at most one hit. Its pattern has the same hits on the same steps.
@@ -62,7 +84,11 @@ Nothing walks through a shared cycle, but its length has to fit in an Int. Eight
 - The next hit is a hit, and none is skipped on the way, from any step.
 - Accents fall only on hits, and each layer has the requested number. With the rests left out, the result of `accents` is a basic rhythm. Each layer of `accent_levels` is what `accents` gives on the layer before.
 - Fitted voices have the requested hits, and share no step with the pattern or with each other. With the taken steps left out, the result of `fit_voice` is a basic rhythm. Each of `fit_voices`' voices is what `fit_voice` gives in the gaps left by the pattern and the earlier voices.
-- Rhythms, accents and voices are refused only if their counts are impossible. Rotations are refused only if the shared cycle is too long for an Int. Every refusal gives the right `Problem`, with the right numbers.
+- A placed voice has the requested hits and steps. However long it plays, none of its hits is on or within the clearance of another voice's hit.
+- No other choice of free steps drifts less than a placed voice, or wins by the rules for ties. If any rotation of the basic rhythm fits, the voice is a basic rhythm.
+- Each of `place_voices`' voices is what `place_voice` gives around the others and the earlier voices.
+- Placing is refused only for a negative clearance, no steps, or hits that are negative or more than the free steps, in that order. The room is the number of free steps, and in a list it's the first such voice that's refused.
+- Rhythms, accents and fitted voices are refused only if their counts are impossible. Rotations are refused only if the shared cycle is too long for an Int. Every refusal gives the right `Problem`, with the right numbers.
 - A pattern has just the cells or symbols that it was made from, and is refused only if there are none or a symbol is unknown. It prints as `x` and `.`, and reads back the same.
 - `count_clashes` gives what a walk through every step of the shared cycle would.
 - A suggested rotation never clashes more than the original, or than any other rotation. In a tie it's the smallest move, and later before earlier.
@@ -72,11 +98,13 @@ Nothing walks through a shared cycle, but its length has to fit in an Int. Eight
 - No call in the table panics, whatever it's given, unless memory runs out.
 
 ## Where the proofs stop
-- They don't cover running out of memory, or how long a call takes. `rhythm.pattern()` needs a byte for each step and has no limit, so a cycle that's too long for memory stops the program. Check a length that comes from outside before you call it.
+- They don't cover running out of memory, or how long a call takes. `rhythm.pattern()` needs a byte for each step and has no limit, so a cycle that's too long for memory stops the program. So does placing a voice of that length, even if its hits would be refused. Check a length that comes from outside before you call either.
 - Accents are even over the hits, and fitted voices over the free steps. Neither need be even in time.
+- Voices are placed one at a time, so a list may be refused though another order would have fitted.
 - A group's arrangement is one that no single move improves. Moving two voices at once may do better.
 
 ## What's only tested
-- The text of a `Problem` or a rhythm, and that the first is reported if several counts don't fit.
+- The text of a `Problem` or a rhythm, and that the first is reported if several counts of accents or fitted voices don't fit.
+- That with nothing in the way, the basic rhythm that's placed is the unrotated one.
 - Which arrangement a group gets, if there are several that no single move improves. A few examples check that.
-- That the calls finish on long cycles. test/large.stet tries two million steps, or 10,000 for a rotation against an equally long voice.
+- That the calls finish on long cycles. test/large.stet tries two million steps, or 10,000 for a rotation against an equally long voice. It also times placing at 256 and 10,000 steps.

@@ -1,6 +1,8 @@
 // Builds a drum groove, untangles some blinking lights, and looks at two traditional rhythms.
 
-import evenbeats { Pattern, Rhythm, Stretch, count_clashes, suggest_rotations }
+import evenbeats {
+  Counts, Pattern, Rhythm, Stretch, count_clashes, place_voices, suggest_rotations,
+}
 
 fn show(label: Str, row: Str) { Console.print("  {label.pad_end(7)}{row}") }
 
@@ -12,6 +14,15 @@ fn show_groove() {
   show("kick", "{kick}")
   show("snare", "{snare}")
   show("hat", hat.accent_levels([3, 1]).map(level => [".", "x", "X", "#"][level]).join(""))
+}
+
+fn show_placing() {
+  Console.print("\nA 12-step bell and a 16-step clap, placed around an 8-step kick")
+  kick = Rhythm(1, 8).pattern()
+  voices = place_voices([Counts { hits: 3, steps: 12 }, Counts { hits: 5, steps: 16 }], [kick])
+  show("kick", "{kick}".repeat(6))
+  show("bell", "{voices[0]}".repeat(4))
+  show("clap", "{voices[1]}".repeat(3))
 }
 
 fn show_lights() {
@@ -60,6 +71,7 @@ fn show_recognition(name: Str, text: Str) {
 
 fn main() {
   show_groove()
+  show_placing()
   show_lights()
   show_duty_cycle()
   show_recognition("The cinquillo", "x.xx.xx.")
