@@ -12,11 +12,7 @@ fn free_steps(steps: Int, others: [Pattern], clearance: Int) -> Pattern {
   }
 
   var cells = List.filled(steps, true)
-  for index, other in others {
-    invariant cells.size == steps and every step in 0..steps {
-      cells[step] == every done in 0..index { misses(others[done], step, steps, clearance) }
-    }
-
+  for other in others {
     // As it repeats, a step meets each of the other's that's a multiple of `common` away.
     common = steps.gcd(other.steps())
     wide = other.widened(clearance)
@@ -44,7 +40,6 @@ fn Pattern.widened(self, clearance: Int) -> Pattern {
     invariant cells.size == max(ahead - reach, 0)
     invariant last_hit < ahead and (last_hit == -reach - 1 or @sounds(last_hit))
     invariant last_hit >= -reach - 1 and every later in last_hit + 1..ahead { not @sounds(later) }
-    invariant every done, cell in cells { cell == @comes_near(done, reach) }
 
     if @is_hit(ahead) { last_hit = ahead }
     step = ahead - reach
@@ -65,10 +60,6 @@ fn Pattern.folded(self, steps: Int) -> Pattern {
 
   var cells = List.filled(steps, false)
   for step, is_hit in @cells {
-    invariant cells.size == steps and every at in 0..steps {
-      cells[at] == any done in 0..step { @cells[done] and done % steps == at }
-    }
-
     if is_hit { cells[step % steps] = true }
   }
 

@@ -22,7 +22,6 @@ fn waits_for(free: Pattern) -> List<Int> {
 
   var waits = List.filled(2 * free.steps(), 0), wait = 0
   for step in reverse 0..waits.size {
-    invariant waits.size == 2 * free.cells.size
     invariant wait == if step < waits.size { waits[step] } else { 0 }
     invariant every done in step..waits.size {
       0 <= waits[done] <= waits.size - done

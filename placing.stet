@@ -116,12 +116,6 @@ pub fn place_voices(counts: [Counts], others: [Pattern], clearance: Int = 0) -> 
   for index, wanted in counts {
     invariant voices.size == index and taken == others + voices
     invariant are_placed(voices, counts, others, clearance)
-    invariant every done, voice in voices {
-      voice.hits() == counts[done].hits
-        and voice.steps() == counts[done].steps
-        and (every other in others { voice.stays_clear_of(other, clearance) })
-        and every earlier in 0..done { voice.stays_clear_of(voices[earlier], clearance) }
-    }
 
     voice = place_voice(wanted.hits, wanted.steps, taken, clearance)
     taken.push(voice)
@@ -254,11 +248,7 @@ fn pattern_of(choice: [Int], steps: Int) -> Pattern {
   claim every step, cell in result.cells { cell == choice.has(step) }
 
   var cells = List.filled(steps, false)
-  for hit, step in choice {
-    invariant cells.size == steps and every at, cell in cells { cell == choice[..hit].has(at) }
-
-    cells[step] = true
-  }
+  for step in choice { cells[step] = true }
 
   pattern = Pattern { cells }
   proof hits_are_the_choice(pattern, choice)

@@ -24,10 +24,7 @@ fn smoothest(lap: [Int], due: [Int], drift: i128, restart: Int) -> List<Int> {
   hits = due.size
 
   // With less than a step of drift, each hit can only be where the basic rhythm has it.
-  if drift < hits {
-    proof only_tour_is_smoothest(lap, due, drift, restart)
-    return copy due
-  }
+  if drift < hits { return copy due }
 
   var routes = List.filled(hits + 1, List<Route>())
   routes[hits] = [
@@ -36,6 +33,7 @@ fn smoothest(lap: [Int], due: [Int], drift: i128, restart: Int) -> List<Int> {
 
   spec search = Search { lap, hits, drift, restart }
   for hit in reverse 0..hits {
+    // Each later hit has its best route from every step that it could be on.
     invariant search.is_done_from(routes, hit)
 
     routes[hit] = routes_from(hit, routes[hit + 1], lap, due, drift, restart)
@@ -80,8 +78,6 @@ fn routes_from(
 
   var routes = List<Route>()
   for step in due[hit]..latest + 1 {
-    invariant search.has_routes(routes, hit, onward, step)
-
     if lap[step] == 0 and best_route(hit, step, onward, restart) is some(route) {
       prove route.squares <= lap.size * (lap.size - step)
       routes.push(route)

@@ -69,18 +69,12 @@ proof fn choice_is_a_tour(free: Pattern, lap: [Int], choice: [Int], hit: Int, dr
   }
 
   moving_renumbers(choice, restart, steps)
-  prove hits_before(choice, choice[hit]) == hit
-  prove tour[0] == 0
   prove every at, step in tour { lap[step] == 0 and 0 <= offset(tour, at, steps) <= drift } by {
     moving_shifts_offsets(tour, choice, hit, restart, steps, at)
-    moving_shifts_offsets(tour, choice, hit, restart, steps, 0)
-    position_repeats(choice[source(at, hit, choice.size)], 1, steps)
   }
 
   moving_keeps_shape(choice, restart, steps)
   entry_follows_restart(tour, 0, steps, restart)
-  prove every at, step in tour { (at < choice.size - hit) == (step < restart) }
-  prove hits_before(tour, restart) == choice.size - hit
 }
 
 proof fn moved_steps_are_free(free: Pattern, anchor: Int, tour: [Int]) {
@@ -91,12 +85,6 @@ proof fn moved_steps_are_free(free: Pattern, anchor: Int, tour: [Int]) {
     every step in tour { free.sounds(anchor + step) }
 
   claim free.offers(moved(tour, anchor, steps), tour.size)
-
-  moving_renumbers(tour, anchor, steps)
-  prove every at, step in moved(tour, anchor, steps) { free.cells[step] } by {
-    was = tour[source(at, hits_before(tour, steps - anchor), tour.size)]
-    position_is(anchor + was, steps, Int(anchor + was >= steps), step)
-  }
 }
 
 proof fn tour_is_a_choice(free: Pattern, lap: [Int], anchor: Int, tour: [Int], drift: Int) {
@@ -111,16 +99,11 @@ proof fn tour_is_a_choice(free: Pattern, lap: [Int], anchor: Int, tour: [Int], d
   split = tour.size - hit
   moving_renumbers(tour, anchor, steps)
   moved_steps_are_free(free, anchor, tour)
-  prove 0 <= hit < tour.size and choice[hit] == anchor
   prove every at in 0..tour.size {
     0 <= offset(choice, at, steps) - offset(choice, hit, steps) <= drift
   } by {
     moving_shifts_offsets(choice, tour, split, anchor, steps, at)
-    moving_shifts_offsets(choice, tour, split, anchor, steps, hit)
   }
-
-  choice_is_a_tour(free, lap, choice, hit, drift)
-  prove every at, step in tour { seen_from(choice, hit, steps)[at] == step }
 }
 
 // These take each hit from whichever choice has it later, or earlier.

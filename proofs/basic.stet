@@ -25,7 +25,6 @@ proof fn fitting_rhythm_is_a_choice(free: Pattern, rhythm: Rhythm) {
     0 <= step < steps and 0 <= offset(due, hit, steps) < rhythm.hits
   }
 
-  prove is_rising(due, steps)
   prove every hit, step in due { free.sounds(rhythm.rotation + step) } by {
     each_hit_is_on_time(rhythm, hit)
     at = rhythm.rotation + step
@@ -54,12 +53,9 @@ proof fn steady_choice_is_played(choice: [Int], anchor: Int, rhythm: Rhythm, ste
     position_is((step - rhythm.rotation) * hits, steps, hit - anchor, phase)
   } else if rhythm.sounds(step) {
     hit = anchor + ((step - rhythm.rotation) * hits).floor_div(steps)
-    prove step * hits - hit * steps == start + rhythm.phase_at(step)
     prove offset(choice, 0, steps) - hits < start <= offset(choice, hits - 1, steps)
     prove -hits < start <= steps - hits
-    prove 0 <= hit < hits
     prove 0 <= offset(choice, hit, steps) - start < hits
-    prove choice[hit] == step
   }
 }
 
@@ -77,17 +73,12 @@ proof fn best_is_basic(free: Pattern, fitting: Rhythm, best: [Int], voice: Patte
 
   claim any basic: Rhythm { basic.plays(voice) }
 
-  if hits == 0 {
-    prove fitting.plays(voice)
-  } else {
+  if hits > 0 {
     fitting_rhythm_is_a_choice(free, fitting)
-    none_is_below(free, moved(fitting.due_steps(), fitting.rotation, steps), drift_of(best, steps))
     anchor = earliest_hit(best, hits, steps)
     basic = Rhythm { hits, steps, rotation: best[anchor] }
     prove every step in 0..steps { voice.cells[step] == basic.sounds(step) } by {
       steady_choice_is_played(best, anchor, basic, step)
     }
-
-    prove basic.plays(voice)
   }
 }

@@ -37,7 +37,6 @@ proof fn nearness_repeats(pattern: Pattern, step: Int, cycles: Int, clearance: I
     if pattern.sounds(near) { pattern.comes_near(step + cycles * steps, clearance) }
   } by {
     position_repeats(near, cycles, steps)
-    prove pattern.sounds(near + cycles * steps)
   }
 }
 
@@ -51,15 +50,6 @@ proof fn widening_repeats(other: Pattern, wide: Pattern, step: Int, clearance: I
   } else if other.comes_near(step, clearance) {
     nearness_repeats(other, step, -step.floor_div(steps), clearance)
   }
-}
-
-// Repeats of either cycle don't change a step's position among a common divisor's.
-proof fn repeats_keep_position(step: Int, repeat: Int, steps: Int, length: Int, common: Int) {
-  require steps > 0, length > 0, common > 0, steps % common == 0, length % common == 0
-  claim (step + repeat * steps).floor_mod(length) % common == step.floor_mod(common)
-
-  laps = (step + repeat * steps).floor_div(length)
-  position_repeats(step, repeat * (steps / common) - laps * (length / common), common)
 }
 
 // Which repeat brings `step` onto `target`, in a cycle of this length.
@@ -76,13 +66,8 @@ proof fn some_repeat_meets(step: Int, target: Int, steps: Int, length: Int, comm
     == target
 
   gcd_is_a_mix(steps, length, common)
-  mix = gcd_mix(steps, length, common)
   apart = (target - step) / common
   prove target - step == apart * common
-  skipped = (apart * mix.first).floor_div(length)
-  repeat = meeting_repeat(step, target, steps, length, common)
-  prove repeat == apart * mix.first - skipped * length
-  position_is(step + repeat * steps, length, -(apart * mix.second) - skipped * steps, target)
 }
 
 proof fn folding_finds_meetings(
@@ -99,12 +84,6 @@ proof fn folding_finds_meetings(
 
   length = other.cells.size
   common = taken.cells.size
-  prove every repeat: Int {
-    if other.comes_near(step + repeat * steps, clearance) { taken.sounds(step) }
-  } by {
-    widening_repeats(other, wide, step + repeat * steps, clearance)
-    repeats_keep_position(step, repeat, steps, length, common)
-  }
 
   prove every target in 0..length {
     if wide.cells[target] and target % common == step.floor_mod(common) {

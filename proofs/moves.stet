@@ -88,9 +88,6 @@ proof fn moving_renumbers_squares(
 
   if hit < before.size {
     moving_renumbers_squares(after, before, split, distance, steps, hit + 1)
-    was = source(hit, split, before.size)
-    prove step_of(after, hit + 1, steps) - after[hit]
-      == step_of(before, was + 1, steps) - before[was]
   }
 }
 
@@ -103,7 +100,6 @@ proof fn moving_keeps_shape(choice: [Int], distance: Int, steps: Int) {
   claim squares_of(after, steps) == squares_of(choice, steps)
 
   split = hits_before(choice, steps - distance)
-  moving_renumbers(choice, distance, steps)
   moving_keeps_drift(after, choice, split, distance, steps)
   moving_renumbers_squares(after, choice, split, distance, steps, 0)
 }

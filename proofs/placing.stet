@@ -12,11 +12,7 @@ proof fn hits_are_listed(pattern: Pattern, end: Int) {
     0 <= step < end and pattern.cells[step] and every earlier in 0..hit { listed[earlier] < step }
   }
 
-  if end > 0 {
-    hits_are_listed(pattern, end - 1)
-    before = range_list(0, end - 1).filter(step => pattern.cells[step])
-    prove listed == if pattern.cells[end - 1] { before + [end - 1] } else { before }
-  }
+  if end > 0 { hits_are_listed(pattern, end - 1) }
 }
 
 proof fn hits_are_the_choice(pattern: Pattern, choice: [Int]) {
@@ -25,7 +21,6 @@ proof fn hits_are_the_choice(pattern: Pattern, choice: [Int]) {
   claim pattern.hit_steps() == choice and pattern.hits() == choice.size
 
   hits_are_listed(pattern, pattern.cells.size)
-  filter_is(range_list(0, pattern.cells.size), step => pattern.cells[step])
   prove every step in choice { pattern.hit_steps().has(step) } by {
     prove range_list(0, pattern.cells.size)[step] == step and pattern.cells[step]
   }
@@ -123,8 +118,8 @@ proof fn nudging_drifts_less(tour: [Int], lap: [Int], drift: Int) {
   hits = tour.size
   latest = latest_hit(tour, hits, steps)
   hits_have_room(tour, latest, steps)
-  hits_have_room(tour, 0, steps)
-  prove offset(tour, latest, steps) >= hits
+
+  // A hit is late, so there's a rest, and hits that are on time can't be side by side.
   prove hits < steps
   prove every hit in 0..hits {
     if offset(tour, hit, steps) == 0 {
@@ -197,7 +192,6 @@ proof fn some_anchor_is_searched(
   }
 
   none_is_below(free, choice, least)
-  prove is_anchored(choice, earliest_hit(choice, choice.size, steps), steps, least)
   if least >= choice.size { some_anchor_is_stuck(free, waits, choice, least) }
   prove every hit, step in choice {
     if is_anchored(choice, hit, steps, least) { drifts[step] is some(amount) and amount == least }
@@ -220,7 +214,6 @@ proof fn least_is_least(free: Pattern, drifts: [i128?], waits: [Int], hits: Int,
 
   start = drifts.find_where(drift => drift is some(amount) and amount == least) else 0
   lap = waits[start..start + steps]
-  prove has_tour(lap, hits, least)
   prove every tour: [Int] {
     if is_tour_within(tour, lap, hits, least) {
       any anchor in 0..drifts.size { free.is_searched(anchor, drifts, hits, least) }

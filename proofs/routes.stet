@@ -60,25 +60,6 @@ spec fn holds_off(tour: [Int], rival: [Int], steps: Int, restart: Int) -> Bool {
     and if rival_rank == rank and is_never_earlier(rival, tour) { rival == tour }
 }
 
-proof fn only_tour_is_smoothest(lap: [Int], due: [Int], drift: Int, restart: Int) {
-  require are_due(due, lap.size), has_tour(lap, due.size, drift), drift < due.size
-  claim is_smoothest(due, lap, due.size, drift, restart)
-
-  prove every tour: [Int] {
-    if is_tour_within(tour, lap, due.size, drift) { tour == due }
-  } by {
-    steady_tour_is_due(tour, due, lap.size)
-  }
-}
-
-proof fn steady_tour_is_due(tour: [Int], due: [Int], steps: Int) {
-  require are_due(due, steps), tour.size == due.size
-  require every hit in 0..tour.size { 0 <= offset(tour, hit, steps) < tour.size }
-  claim tour == due
-
-  prove every hit in 0..tour.size { tour[hit] == due[hit] }
-}
-
 // Adding another distance to it won't overflow.
 spec fn Route.is_small(self) -> Bool { @step <= 1 << 48 and 0 <= @squares <= 1 << 96 }
 
@@ -163,9 +144,7 @@ proof fn routes_match_any_tour(search: Search, routes: [List<Route>], tour: [Int
 
   if hit < search.hits {
     routes_match_any_tour(search, routes, tour, hit + 1)
-    prove search.has_routes(routes[hit], hit, routes[hit + 1], steps)
     prove search.allows(hit, tour[hit])
-    prove any route in routes[hit] { route.step == tour[hit] }
     prove routes[hit][at].is_best_of(routes[hit + 1], routes[hit + 1].size, hit, search.restart)
   }
 }
@@ -180,7 +159,6 @@ proof fn anchor_has_a_route(search: Search, routes: [List<Route>]) {
     }
   } by {
     routes_match_any_tour(search, routes, tour, 0)
-    prove search.has_routes(routes[0], 0, routes[1], search.lap.size)
   }
 }
 
@@ -204,12 +182,6 @@ proof fn path_has_its_rank(
   if hit < tour.size {
     path_has_its_rank(search, routes, path, tour, hit + 1)
     prove search.has_routes(routes[hit], hit, routes[hit + 1], steps)
-    prove routes[hit][path[hit]].is_best_of(
-      routes[hit + 1],
-      routes[hit + 1].size,
-      hit,
-      search.restart,
-    )
   }
 }
 
@@ -238,10 +210,7 @@ proof fn rival_stays_on_path(
     path_has_its_rank(search, routes, path, tour, hit)
     routes_match_any_tour(search, routes, rival, hit + 1)
     onward = routes[hit + 1]
-    prove search.has_routes(routes[hit], hit, onward, steps)
-    prove search.has_routes(onward, hit + 1, routes[hit + 2], steps)
     prove routes[hit][path[hit]].is_best_of(onward, onward.size, hit, search.restart)
-    prove position_of(onward, rival[hit + 1]) <= path[hit + 1]
     prove rival[hit + 1] == tour[hit + 1]
     rival_stays_on_path(search, routes, path, tour, rival, hit + 1)
   }
@@ -259,16 +228,13 @@ proof fn path_is_smoothest(search: Search, routes: [List<Route>], path: [Int], t
     path_has_its_rank(search, routes, path, tour, hit)
   }
 
-  prove is_tour_within(tour, search.lap, search.hits, search.drift)
   path_has_its_rank(search, routes, path, tour, 0)
-  prove search.has_routes(routes[0], 0, routes[1], steps)
   prove every rival: [Int] {
     if is_tour_within(rival, search.lap, search.hits, search.drift) {
       holds_off(tour, rival, steps, search.restart)
     }
   } by {
     routes_match_any_tour(search, routes, rival, 0)
-    prove position_of(routes[0], 0) == path[0]
     if rank_from(rival, 0, steps, search.restart) == rank_from(tour, 0, steps, search.restart)
         and is_never_earlier(rival, tour) {
       rival_stays_on_path(search, routes, path, tour, rival, 0)
