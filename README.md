@@ -107,4 +107,4 @@ What placing a voice costs:
 - The text of a `Problem` or a rhythm, and that the first is reported if several counts of accents or fitted voices don't fit.
 - That with nothing in the way, the basic rhythm that's placed is the unrotated one.
 - Which arrangement a group gets, if there are several that no single move improves. A few examples check that.
-- That the calls finish on long cycles. test/large.stet tries two million steps, or 10,000 for a rotation against an equally long voice. It also times placing at 256 and 10,000 steps.
+- That the calls finish on long cycles. test/large.stet tries two million steps, or 10,000 for a rotation against an equally long voice. test/timing.sh times placing at 256 and 10,000 steps.

@@ -1,54 +1,10 @@
 // Runs each job on long cycles, so that one that becomes needlessly slow is noticed.
 
-import evenbeats { Pattern, Rhythm, count_clashes, place_voice, suggest_rotations }
+import evenbeats { Pattern, Rhythm, count_clashes, suggest_rotations }
 
 fn check(what: Str, is_right: Bool) {
   if not is_right { panic("wrong answer: {what}") }
   Console.print("ok: {what}")
-}
-
-// Returns how long it took to place a voice around the other, and checks the voice.
-fn time_placing(hits: Int, steps: Int, other: Pattern) -> Duration {
-  start = Clock.monotonic()
-  voice = place_voice(hits, steps, [other])
-  if voice.hits() != hits or count_clashes([voice, other]) != 0 {
-    panic("wrong answer: placing {hits} in {steps}")
-  }
-
-  Clock.monotonic() - start
-}
-
-// A long run of taken steps forces the most drift, which leaves each hit the most steps to try.
-fn run_of_hits(length: Int, steps: Int) -> Pattern {
-  Pattern(List.filled_by(steps, step => step < length)).rotated(steps / 3)
-}
-
-fn check_placing() {
-  var slowest = 0s
-  for steps in [256, 128, 64, 16] {
-    for length in 1..steps by 7 {
-      for hits in 4..=256 - length * (256 / steps) by 4 {
-        slowest = max(slowest, time_placing(hits, 256, run_of_hits(length, steps)))
-      }
-    }
-  }
-
-  check("placing 256 steps within a second", slowest < 1s)
-
-  // With nothing in the way, every rotation fits, and they all have to be compared.
-  silence = Pattern.parse(".")
-  for hits in [3_001, 9_999, 10_000] {
-    check("placing {hits} in 10,000 within seconds", time_placing(hits, 10_000, silence) < 5s)
-  }
-
-  last_fit = Rhythm(3_001, 10_000, 7_777).pattern()
-  check(
-    "placing the only rotation that fits",
-    place_voice(3_001, 10_000, [last_fit.gaps()]) == last_fit,
-  )
-
-  // Many hits tie for the smallest offset here, and a search from each would take minutes.
-  check("placing around a long run", time_placing(500, 3_000, run_of_hits(1_500, 3_000)) < 20s)
 }
 
 fn main() {
@@ -77,6 +33,4 @@ fn main() {
 
   band = List.filled_by(64, index => Rhythm(index + 1, [192, 256, 384][index % 3]).pattern())
   check("arrangement", count_clashes(suggest_rotations(band).voices) < count_clashes(band))
-
-  check_placing()
 }
