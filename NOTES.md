@@ -1,7 +1,8 @@
 # Notes
 
 ## Open questions about the spec
-None.
+1. **Should a landing step be allowed to make a voice drift more?** Rules 9 and 10 say no, and the ticket on landing doesn't lift them, so such a request is refused, though its step is free. 2 in 16 around `x.....x...x.....` can't land on step 8, since step 0 is taken, and a basic rhythm fits elsewhere. Allowing it would mean limiting those two rules to the voices that have that hit.
+2. **Should a landing step be allowed to make the squares larger?** No rule that must always hold forbids it, so it is, as long as the voice still drifts least. 4 in 16 around `xxxxxx..........`, landing on 7, is `......xx...x...x`, whose squares sum to 82, where 76 is possible. If a landing step should only settle ties, this would be refused too.
 
 ## Rules that must always hold
 1. A cycle has exactly the number of hits that I asked for.
@@ -14,6 +15,8 @@ None.
 8. A placed voice has exactly the hits that I asked for, and however long it plays, none is on or within the clearance of another voice's hit.
 9. If any rotation of the basic rhythm fits on the free steps, the placed voice is a basic rhythm.
 10. No other choice of free steps drifts less than the placed voice.
+11. A voice that I get for a landing step has a hit on that step.
+12. Without a landing step, every answer is as it was before there were landing steps.
 
 ## Other rules
 - An unrotated rhythm starts on a hit, and each later hit is on its exact time or the first step after it. So 5 in 8 is `x.x.xx.x`, and the cinquillo `x.xx.xx.` is that with a rotation of 6.
@@ -29,8 +32,16 @@ None.
 
 ## Placing
 - A step of the new voice is free if, on every repeat, it's more than the clearance away from every hit of the other voices, before or after it, and across the ends of cycles. The clearance is 0 unless I give one. The others may clash among themselves, and the new voice's own hits may be side by side.
-- With k hits in n steps, hit i's offset is its step minus i × n / k, and the drift is the largest offset minus the smallest. Of all choices of free steps, I get the least drift, then the least sum of squared distances from each hit to the next, round the cycle, then the earliest first hit, and then the latest second hit, the latest third and so on.
-- No hits give a silent voice, even if no step is free.
+- With k hits in n steps, hit i's offset is its step minus i × n / k, and the drift is the largest offset minus the smallest. Without a landing step, of all choices of free steps, I get the least drift, then the least sum of squared distances from each hit to the next, round the cycle, then the earliest first hit, and then the latest second hit, the latest third and so on.
+- Without a landing step, no hits give a silent voice, even if no step is free.
 - Several voices are placed in turn, with one clearance, around the others and those placed before. An earlier voice never moves for a later one, and an empty list gives no voices.
-- A negative clearance is refused first, even for an empty list. Then, voice by voice, fewer than one step is refused, and so are hits that are negative or more than the free steps. Nothing else is, not even a huge clearance or a shared cycle that's too long to count.
+- A negative clearance is refused first, even for an empty list. Then, voice by voice, fewer than one step is refused, and so are hits that are negative or more than the free steps. Without a landing step, nothing else is, not even a huge clearance or a shared cycle that's too long to count.
 - Up to 256 steps, around a few voices as short, take under a second. 10,000 steps take a few seconds at most if a basic rhythm fits.
+
+## Landing
+- A landing step is any whole number, so in 16 steps, 20 and -12 both mean step 4. The voice's pattern still starts at step 0.
+- Of the choices that drift least of all, I get one that has a hit on the landing step. Of those, it has the least sum of squares, and then, counted from the landing step round the cycle, the latest second hit, the latest third and so on.
+- In a list, each voice has a landing step of its own, or none. An earlier voice doesn't keep a later one's landing step free.
+- For each voice, placing's other refusals come first. Then it's refused if it has no hits, if its landing step isn't free, or if every choice with that hit drifts more than the least. All three have one reason, which gives the landing step as I wrote it.
+- A program that places voices without landing steps needs no change, even if it takes a `Counts` apart or matches every `Problem`.
+- Placing takes about as long with a landing step as without.
