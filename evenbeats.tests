@@ -69,10 +69,30 @@ test "the choice from an anchor is the smoothest that drifts so little, in every
             and model.drift(choice, steps) <= drift
         })
 
-        found = smoothest(lap, due, drift, steps)
+        found = smoothest(lap, due, drift, steps, :squares)
         expect allowed.has(found)
         expect allowed.all(choice => model.squares(choice, steps) >= model.squares(found, steps))
       }
     }
   }
+}
+
+test "the first hit can count for more than the squares, in every small case" {
+  steps = each(1..=10)
+  for bits in 0..1 << steps {
+    free = cells_of(bits, steps)
+    for hits in 1..=free.count(cell => cell) {
+      best = model.choices(free, hits).min_by(choice => {
+        (model.drift(choice, steps), choice[0], model.rank(choice, steps))
+      })
+
+      expect best_choice(hits, Pattern(free), :first_hit) == best
+    }
+  }
+}
+
+test "the priority decides between an earlier first hit and smaller squares" {
+  free = Pattern.parse("xxxxxxxxx......x")
+  expect best_choice(4, free, :squares) == [2, 5, 8, 15]
+  expect best_choice(4, free, :first_hit) == [0, 4, 8, 15]
 }

@@ -49,7 +49,7 @@ pub fn place_voice(hits: Int, steps: Int, others: [Pattern], clearance: Int = 0)
   proof room_is_counted(free, steps, others, clearance)
   check_fit(hits, free.hits())
 
-  choice = if hits == 0 { List<Int>() } else { best_choice(hits, free) }
+  choice = if hits == 0 { List<Int>() } else { best_choice(hits, free, :squares) }
   voice = pattern_of(choice, steps)
   prove every other in others { voice.stays_clear_of(other, clearance) } by {
     free_hits_stay_clear(voice, other, clearance)
@@ -144,12 +144,16 @@ pub spec fn are_placed(
     }
 }
 
+// Between choices that drift equally, whether the least squares or the earliest first hit counts
+// for more.
+type Priority = squares | first_hit
+
 // Returns the steps that the hits go on, in order.
-fn best_choice(hits: Int, free: Pattern) -> List<Int> {
+fn best_choice(hits: Int, free: Pattern, priority: Priority) -> List<Int> {
   proved require 0 < hits <= free.hits()
   claim free.offers(result, hits)
   claim every rival: [Int] {
-    if free.offers(rival, hits) { not is_better(rival, result, free.cells.size) }
+    if free.offers(rival, hits) { not outranks(rival, result, free.cells.size, priority) }
   }
 
   steps = free.steps()
@@ -167,7 +171,7 @@ fn best_choice(hits: Int, free: Pattern) -> List<Int> {
     invariant if best is some(kept) { free.has_candidate(kept, hits, least) }
     invariant every done in 0..anchor {
       if free.is_searched(done, drifts, hits, least) {
-        best is some(kept) and free.has_none_smoother(kept.choice, done, least)
+        best is some(kept) and free.has_none_smoother(kept.choice, done, least, priority)
       }
     }
 
@@ -177,38 +181,49 @@ fn best_choice(hits: Int, free: Pattern) -> List<Int> {
     // could all move on and drift less. So the other anchors have nothing new to find.
     if least >= hits and waits[anchor + 1] == 0 { continue }
 
-    candidate = best_from(anchor, free, waits, due, least)
+    candidate = best_from(anchor, free, waits, due, least, priority)
     if best is some(rival) {
-      proof the_smoother_covers_both(free, candidate.choice, rival.choice, least)
+      proof the_smoother_covers_both(free, candidate.choice, rival.choice, least, priority)
     }
 
-    if best is not some(rival) or candidate.beats(rival) { best = candidate }
+    if best is not some(rival) or candidate.beats(rival, priority) { best = candidate }
   }
 
   winner = best else panic("some anchor has the least drift")
-  proof searched_anchors_are_enough(free, drifts, waits, least, winner.choice)
+  proof searched_anchors_are_enough(free, drifts, waits, least, winner.choice, priority)
   winner.choice
 }
 
 // Returns the best of the choices that have this anchor, and drift no more than `drift`.
-fn best_from(anchor: Int, free: Pattern, waits: [Int], due: [Int], drift: i128) -> Candidate {
+fn best_from(
+  anchor: Int,
+  free: Pattern,
+  waits: [Int],
+  due: [Int],
+  drift: i128,
+  priority: Priority,
+) -> Candidate {
   proved require 0 <= anchor < free.cells.size and free.has_waits(waits)
   proved require are_due(due, free.cells.size)
   proved require is_least_drift(drift, waits[anchor..anchor + free.cells.size], due.size)
   claim free.has_candidate(result, due.size, drift)
-  claim free.has_none_smoother(result.choice, anchor, drift)
+  claim free.has_none_smoother(result.choice, anchor, drift, priority)
 
   steps = free.steps()
   lap = waits[anchor..anchor + steps]
-  tour = smoothest(lap, due, drift, steps - anchor)
-  proof smoothest_is_best(free, lap, anchor, drift, tour)
+  tour = smoothest(lap, due, drift, steps - anchor, priority)
+  proof smoothest_is_best(free, lap, anchor, drift, tour, priority)
   choice = moved_later(tour, anchor, steps)
   Candidate { squares: sum_of_squares(choice, steps), choice }
 }
 
 data Candidate { squares: i128, choice: List<Int> }
 
-fn Candidate.beats(self, rival: Candidate) -> Bool {
+fn Candidate.beats(self, rival: Candidate, priority: Priority) -> Bool {
+  if priority == :first_hit and @choice[0] != rival.choice[0] {
+    return @choice[0] < rival.choice[0]
+  }
+
   if @squares != rival.squares { return @squares < rival.squares }
   if @choice[0] != rival.choice[0] { return @choice[0] < rival.choice[0] }
   @choice > rival.choice
@@ -311,4 +326,21 @@ pub spec fn is_smoother(choice: [Int], rival: [Int], steps: Int) -> Bool {
   rival_squares = squares_of(rival, steps)
   if squares != rival_squares { return squares < rival_squares }
   choice[0] < rival[0] or (choice[0] == rival[0] and choice > rival)
+}
+
+// What `is_better` says, for either priority.
+spec fn outranks(choice: [Int], rival: [Int], steps: Int, priority: Priority) -> Bool {
+  require choice.size > 0 and rival.size > 0
+
+  drift_of(choice, steps) < drift_of(rival, steps)
+    or (drift_of(choice, steps) == drift_of(rival, steps)
+      and wins_tie(choice, rival, steps, priority))
+}
+
+// What `is_smoother` says, for either priority.
+spec fn wins_tie(choice: [Int], rival: [Int], steps: Int, priority: Priority) -> Bool {
+  require choice.size > 0 and rival.size > 0
+
+  if priority == :first_hit and choice[0] != rival[0] { return choice[0] < rival[0] }
+  is_smoother(choice, rival, steps)
 }

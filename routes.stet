@@ -15,11 +15,12 @@ data Route {
 data Entry { step: Int, hit: Int }
 
 // Returns the smoothest of the choices that are anchored at the start of this lap and drift no more
-// than `drift`. The voice's own cycle starts again on step `restart`.
-fn smoothest(lap: [Int], due: [Int], drift: i128, restart: Int) -> List<Int> {
+// than `drift`. The voice's own cycle starts again on step `restart`. If the priority is the first
+// hit, only the choices whose first hit is earliest compete.
+fn smoothest(lap: [Int], due: [Int], drift: i128, restart: Int, priority: Priority) -> List<Int> {
   proved require are_due(due, lap.size) and has_tour(lap, due.size, drift)
   proved require 0 <= drift <= 1 << 96 and 0 < restart <= lap.size
-  claim is_smoothest(result, lap, due.size, drift, restart)
+  claim is_smoothest(result, lap, due.size, drift, restart, priority)
 
   hits = due.size
 
@@ -31,12 +32,12 @@ fn smoothest(lap: [Int], due: [Int], drift: i128, restart: Int) -> List<Int> {
     Route { step: lap.size, squares: 0, entry: Entry { step: lap.size, hit: hits }, next: 0 },
   ]
 
-  spec search = Search { lap, hits, drift, restart }
+  spec search = Search { lap, hits, drift, restart, priority }
   for hit in reverse 0..hits {
     // Each later hit has its best route from every step that it could be on.
     invariant search.is_done_from(routes, hit)
 
-    routes[hit] = routes_from(hit, routes[hit + 1], lap, due, drift, restart)
+    routes[hit] = routes_from(hit, routes[hit + 1], lap, due, drift, restart, priority)
   }
 
   // The anchor is on step 0, so it's the first of hit 0's routes.
@@ -64,8 +65,9 @@ fn routes_from(
   due: [Int],
   drift: i128,
   restart: Int,
+  priority: Priority,
 ) -> List<Route> {
-  spec search = Search { lap, hits: due.size, drift, restart }
+  spec search = Search { lap, hits: due.size, drift, restart, priority }
 
   proved require are_due(due, lap.size) and 0 <= hit < due.size and 0 <= drift <= 1 << 96
   proved require are_in_order(onward, lap.size)
@@ -78,7 +80,7 @@ fn routes_from(
 
   var routes = List<Route>()
   for step in due[hit]..latest + 1 {
-    if lap[step] == 0 and best_route(hit, step, onward, restart) is some(route) {
+    if lap[step] == 0 and best_route(hit, step, onward, restart, priority) is some(route) {
       prove route.squares <= lap.size * (lap.size - step)
       routes.push(route)
     }
@@ -88,18 +90,18 @@ fn routes_from(
 }
 
 // Returns the best route from this hit on this step, or none if the next hit can't come after it.
-fn best_route(hit: Int, step: Int, onward: [Route], restart: Int) -> Route? {
+fn best_route(hit: Int, step: Int, onward: [Route], restart: Int, priority: Priority) -> Route? {
   proved require 0 <= step and 0 <= hit and every rest in onward { rest.is_small() }
   claim (result is none) == every rest in onward { rest.step <= step }
   claim if result is some(route) {
-    route.step == step and route.is_best_of(onward, onward.size, hit, restart)
+    route.step == step and route.is_best_of(onward, onward.size, hit, restart, priority)
   }
 
   var best: Route? = none
   for next, rest in onward {
     invariant (best is none) == every done in 0..next { onward[done].step <= step }
     invariant if best is some(route) {
-      route.step == step and route.is_best_of(onward, next, hit, restart)
+      route.step == step and route.is_best_of(onward, next, hit, restart, priority)
     }
 
     if rest.step <= step { continue }
@@ -108,7 +110,7 @@ fn best_route(hit: Int, step: Int, onward: [Route], restart: Int) -> Route? {
     route = Route { step, squares: i128(distance) * distance + rest.squares, entry, next }
 
     // If nothing else tells two routes apart, the one whose next hit is later wins.
-    if best is not some(rival) or not rival.beats(route) { best = route }
+    if best is not some(rival) or not rival.beats(route, priority) { best = route }
   }
 
   best
@@ -117,7 +119,11 @@ fn best_route(hit: Int, step: Int, onward: [Route], restart: Int) -> Route? {
 // Between equally smooth routes, the voice's first hit should be early, and the rest late. The more
 // hits there are between the anchor and that first hit, the fewer follow it, and the later they
 // are.
-fn Route.beats(self, rival: Route) -> Bool {
+fn Route.beats(self, rival: Route, priority: Priority) -> Bool {
+  if priority == :first_hit and @entry.step != rival.entry.step {
+    return @entry.step < rival.entry.step
+  }
+
   if @squares != rival.squares { return @squares < rival.squares }
   if @entry.step != rival.entry.step { return @entry.step < rival.entry.step }
   @entry.hit > rival.entry.hit

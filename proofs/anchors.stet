@@ -26,8 +26,14 @@ spec fn seen_from(choice: [Int], hit: Int, steps: Int) -> [Int] {
   moved(choice, steps - choice[hit], steps)
 }
 
-// No choice with this anchor, and no more than this drift, is smoother than `best`.
-spec fn Pattern.has_none_smoother(self, best: [Int], anchor: Int, drift: Int) -> Bool {
+// No choice with this anchor, and no more than this drift, wins a tie with `best`.
+spec fn Pattern.has_none_smoother(
+  self,
+  best: [Int],
+  anchor: Int,
+  drift: Int,
+  priority: Priority,
+) -> Bool {
   opaque
 
   every rival: [Int] {
@@ -35,7 +41,7 @@ spec fn Pattern.has_none_smoother(self, best: [Int], anchor: Int, drift: Int) ->
       if @offers(rival, best.size)
           and rival[hit] == anchor
           and is_anchored(rival, hit, @cells.size, drift) {
-        not is_smoother(rival, best, @cells.size)
+        not wins_tie(rival, best, @cells.size, priority)
       }
     }
   }
@@ -180,15 +186,27 @@ proof fn choice_holds_off(
   rival: [Int],
   rival_hit: Int,
   drift: Int,
+  priority: Priority,
 ) {
   spec steps = free.cells.size
 
   require free.offers(best, best.size), free.offers(rival, best.size)
   require is_anchored(best, hit, steps, drift), is_anchored(rival, rival_hit, steps, drift)
   require free.has_lap(lap, best[hit]), rival[rival_hit] == best[hit]
-  require is_smoothest(seen_from(best, hit, steps), lap, best.size, drift, steps - best[hit])
+  require is_smoothest(
+    seen_from(best, hit, steps),
+    lap,
+    best.size,
+    drift,
+    steps - best[hit],
+    priority,
+  )
 
-  claim squares_of(best, steps) <= squares_of(rival, steps)
+  claim if priority == :first_hit { best[0] <= rival[0] }
+  claim if priority == :squares or best[0] == rival[0] {
+    squares_of(best, steps) <= squares_of(rival, steps)
+  }
+
   claim if squares_of(best, steps) == squares_of(rival, steps) {
     best[0] <= rival[0]
       and (if best[0] == rival[0] { hit <= rival_hit })
@@ -202,7 +220,7 @@ proof fn choice_holds_off(
   tour = seen_from(best, hit, steps)
   rival_tour = seen_from(rival, rival_hit, steps)
   hits_have_room(rival_tour, 0, steps)
-  prove holds_off(tour, rival_tour, steps, steps - best[hit])
+  prove holds_off(tour, rival_tour, steps, steps - best[hit], priority)
   if hit == rival_hit and is_never_earlier(rival, best) {
     prove is_never_earlier(rival_tour, tour)
     if rival_tour == tour {
@@ -224,35 +242,51 @@ proof fn rival_is_no_smoother(
   rival: [Int],
   rival_hit: Int,
   drift: Int,
+  priority: Priority,
 ) {
   spec steps = free.cells.size
 
   require free.offers(best, best.size), free.offers(rival, best.size)
   require is_anchored(best, hit, steps, drift), is_anchored(rival, rival_hit, steps, drift)
   require free.has_lap(lap, best[hit]), rival[rival_hit] == best[hit]
-  require is_smoothest(seen_from(best, hit, steps), lap, best.size, drift, steps - best[hit])
+  require is_smoothest(
+    seen_from(best, hit, steps),
+    lap,
+    best.size,
+    drift,
+    steps - best[hit],
+    priority,
+  )
 
-  claim not is_smoother(rival, best, steps)
+  claim not wins_tie(rival, best, steps, priority)
 
-  choice_holds_off(free, lap, best, hit, rival, rival_hit, drift)
+  choice_holds_off(free, lap, best, hit, rival, rival_hit, drift, priority)
   if squares_of(best, steps) == squares_of(rival, steps) and best[0] == rival[0] {
     uncrossing_keeps_anchors(free, best, hit, rival, rival_hit, drift)
     uncrossing_adds_no_squares(best, rival, 0, steps)
-    choice_holds_off(free, lap, best, hit, earlier_of(best, rival), rival_hit, drift)
-    choice_holds_off(free, lap, best, hit, later_of(best, rival), hit, drift)
+    choice_holds_off(free, lap, best, hit, earlier_of(best, rival), rival_hit, drift, priority)
+    choice_holds_off(free, lap, best, hit, later_of(best, rival), hit, drift, priority)
     prove later_of(best, rival) == best
     prove is_never_earlier(best, rival)
   }
 }
 
-proof fn smoothest_is_best(free: Pattern, lap: [Int], anchor: Int, drift: Int, tour: [Int]) {
+proof fn smoothest_is_best(
+  free: Pattern,
+  lap: [Int],
+  anchor: Int,
+  drift: Int,
+  tour: [Int],
+  priority: Priority,
+) {
   spec steps = free.cells.size
   spec choice = moved(tour, anchor, steps)
 
-  require free.has_lap(lap, anchor), is_smoothest(tour, lap, tour.size, drift, steps - anchor)
+  require free.has_lap(lap, anchor),
+    is_smoothest(tour, lap, tour.size, drift, steps - anchor, priority)
 
   claim free.offers(choice, tour.size) and drift_of(choice, steps) <= drift
-  claim free.has_none_smoother(choice, anchor, drift)
+  claim free.has_none_smoother(choice, anchor, drift, priority)
 
   tour_is_a_choice(free, lap, anchor, tour, drift)
   hit = tour.size - hits_before(tour, steps - anchor)
@@ -261,10 +295,10 @@ proof fn smoothest_is_best(free: Pattern, lap: [Int], anchor: Int, drift: Int, t
       if free.offers(rival, tour.size)
           and rival[rival_hit] == anchor
           and is_anchored(rival, rival_hit, steps, drift) {
-        not is_smoother(rival, choice, steps)
+        not wins_tie(rival, choice, steps, priority)
       }
     }
   } by {
-    rival_is_no_smoother(free, lap, choice, hit, rival, rival_hit, drift)
+    rival_is_no_smoother(free, lap, choice, hit, rival, rival_hit, drift, priority)
   }
 }

@@ -224,24 +224,34 @@ proof fn least_is_least(free: Pattern, drifts: [i128?], waits: [Int], hits: Int,
   }
 }
 
-proof fn the_smoother_covers_both(free: Pattern, one: [Int], other: [Int], drift: Int) {
+proof fn the_smoother_covers_both(
+  free: Pattern,
+  one: [Int],
+  other: [Int],
+  drift: Int,
+  priority: Priority,
+) {
   require one.size == other.size > 0
 
   spec steps = free.cells.size
   claim every anchor in 0..steps {
-    if is_smoother(one, other, steps) {
-      if free.has_none_smoother(other, anchor, drift) { free.has_none_smoother(one, anchor, drift) }
+    if wins_tie(one, other, steps, priority) {
+      if free.has_none_smoother(other, anchor, drift, priority) {
+        free.has_none_smoother(one, anchor, drift, priority)
+      }
     } else {
-      if free.has_none_smoother(one, anchor, drift) { free.has_none_smoother(other, anchor, drift) }
+      if free.has_none_smoother(one, anchor, drift, priority) {
+        free.has_none_smoother(other, anchor, drift, priority)
+      }
     }
   }
 
   prove every rival: [Int] {
     if rival.size > 0 {
-      if is_smoother(one, other, steps) {
-        if is_smoother(rival, one, steps) { is_smoother(rival, other, steps) }
+      if wins_tie(one, other, steps, priority) {
+        if wins_tie(rival, one, steps, priority) { wins_tie(rival, other, steps, priority) }
       } else {
-        if is_smoother(rival, other, steps) { is_smoother(rival, one, steps) }
+        if wins_tie(rival, other, steps, priority) { wins_tie(rival, one, steps, priority) }
       }
     }
   }
@@ -253,6 +263,7 @@ proof fn searched_anchors_are_enough(
   waits: [Int],
   least: Int,
   best: [Int],
+  priority: Priority,
 ) {
   spec steps = free.cells.size
 
@@ -261,12 +272,12 @@ proof fn searched_anchors_are_enough(
   require is_least_of(drifts, least), free.has_none_below(least, best.size)
   require every anchor in 0..steps {
     if free.is_searched(anchor, drifts, best.size, least) {
-      free.has_none_smoother(best, anchor, least)
+      free.has_none_smoother(best, anchor, least, priority)
     }
   }
 
   claim every rival: [Int] {
-    if free.offers(rival, best.size) { not is_better(rival, best, steps) }
+    if free.offers(rival, best.size) { not outranks(rival, best, steps, priority) }
   } by {
     if drift_of(rival, steps) <= least {
       some_anchor_is_searched(free, drifts, waits, least, rival)

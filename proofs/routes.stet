@@ -5,7 +5,11 @@ part of evenbeats
 // What `Route.beats` compares.
 spec data Rank { squares: Int, entry_step: Int, entry_hit: Int }
 
-spec fn Rank.beats(self, rival: Rank) -> Bool {
+spec fn Rank.beats(self, rival: Rank, priority: Priority) -> Bool {
+  if priority == :first_hit and @entry_step != rival.entry_step {
+    return @entry_step < rival.entry_step
+  }
+
   @squares < rival.squares
     or (@squares == rival.squares and @entry_step < rival.entry_step)
     or (@squares == rival.squares
@@ -45,18 +49,27 @@ spec fn is_never_earlier(choice: [Int], rival: [Int]) -> Bool {
 }
 
 // No rival has a better rank, and none with the same rank only moves hits later.
-spec fn is_smoothest(tour: [Int], lap: [Int], hits: Int, drift: Int, restart: Int) -> Bool {
+spec fn is_smoothest(
+  tour: [Int],
+  lap: [Int],
+  hits: Int,
+  drift: Int,
+  restart: Int,
+  priority: Priority,
+) -> Bool {
   is_tour_within(tour, lap, hits, drift) and every rival: [Int] {
-    if is_tour_within(rival, lap, hits, drift) { holds_off(tour, rival, lap.size, restart) }
+    if is_tour_within(rival, lap, hits, drift) {
+      holds_off(tour, rival, lap.size, restart, priority)
+    }
   }
 }
 
-spec fn holds_off(tour: [Int], rival: [Int], steps: Int, restart: Int) -> Bool {
+spec fn holds_off(tour: [Int], rival: [Int], steps: Int, restart: Int, priority: Priority) -> Bool {
   opaque
 
   rank = rank_from(tour, 0, steps, restart)
   rival_rank = rank_from(rival, 0, steps, restart)
-  not rival_rank.beats(rank)
+  not rival_rank.beats(rank, priority)
     and if rival_rank == rank and is_never_earlier(rival, tour) { rival == tour }
 }
 
@@ -72,20 +85,27 @@ spec fn are_in_order(routes: [Route], steps: Int) -> Bool {
 }
 
 // The route goes on by the best of the first `count` onward routes, and the last of any that tie.
-spec fn Route.is_best_of(self, onward: [Route], count: Int, hit: Int, restart: Int) -> Bool {
+spec fn Route.is_best_of(
+  self,
+  onward: [Route],
+  count: Int,
+  hit: Int,
+  restart: Int,
+  priority: Priority,
+) -> Bool {
   0 <= @next < count <= onward.size
     and onward[@next].step > @step
     and @rank() == onward[@next].rank().preceded(hit, @step, onward[@next].step, restart)
     and every at in 0..count {
       if onward[at].step > @step {
         rival = onward[at].rank().preceded(hit, @step, onward[at].step, restart)
-        @rank().beats(rival) or (@rank() == rival and at <= @next)
+        @rank().beats(rival, priority) or (@rank() == rival and at <= @next)
       }
     }
 }
 
 // What `smoothest` was asked.
-spec data Search { lap: [Int], hits: Int, drift: Int, restart: Int }
+spec data Search { lap: [Int], hits: Int, drift: Int, restart: Int, priority: Priority }
 
 spec fn Search.allows(self, hit: Int, step: Int) -> Bool {
   0 <= step < @lap.size and @lap[step] == 0 and 0 <= step * @hits - hit * @lap.size <= @drift
@@ -97,7 +117,7 @@ spec fn Search.has_routes(self, routes: [Route], hit: Int, onward: [Route], end:
     and (every route in routes {
       route.step < end
         and @allows(hit, route.step)
-        and route.is_best_of(onward, onward.size, hit, @restart)
+        and route.is_best_of(onward, onward.size, hit, @restart, @priority)
     })
     and every step in 0..end {
       if @allows(hit, step) and (any rest in onward { rest.step > step }) {
@@ -140,12 +160,19 @@ proof fn routes_match_any_tour(search: Search, routes: [List<Route>], tour: [Int
   spec steps = search.lap.size
   spec at = position_of(routes[hit], step_of(tour, hit, steps))
   claim 0 <= at < routes[hit].size and routes[hit][at].step == step_of(tour, hit, steps)
-  claim not rank_from(tour, hit, steps, search.restart).beats(routes[hit][at].rank())
+  claim not rank_from(tour, hit, steps, search.restart)
+    .beats(routes[hit][at].rank(), search.priority)
 
   if hit < search.hits {
     routes_match_any_tour(search, routes, tour, hit + 1)
     prove search.allows(hit, tour[hit])
-    prove routes[hit][at].is_best_of(routes[hit + 1], routes[hit + 1].size, hit, search.restart)
+    prove routes[hit][at].is_best_of(
+      routes[hit + 1],
+      routes[hit + 1].size,
+      hit,
+      search.restart,
+      search.priority,
+    )
   }
 }
 
@@ -210,7 +237,9 @@ proof fn rival_stays_on_path(
     path_has_its_rank(search, routes, path, tour, hit)
     routes_match_any_tour(search, routes, rival, hit + 1)
     onward = routes[hit + 1]
-    prove routes[hit][path[hit]].is_best_of(onward, onward.size, hit, search.restart)
+    prove routes[hit][path[hit]].is_best_of(
+      onward, onward.size, hit, search.restart, search.priority,
+    )
     prove rival[hit + 1] == tour[hit + 1]
     rival_stays_on_path(search, routes, path, tour, rival, hit + 1)
   }
@@ -219,7 +248,7 @@ proof fn rival_stays_on_path(
 proof fn path_is_smoothest(search: Search, routes: [List<Route>], path: [Int], tour: [Int]) {
   require search.is_done_from(routes, 0), search.leads_along(routes, path, tour)
   require tour.size == search.hits
-  claim is_smoothest(tour, search.lap, search.hits, search.drift, search.restart)
+  claim is_smoothest(tour, search.lap, search.hits, search.drift, search.restart, search.priority)
 
   steps = search.lap.size
   prove every hit in 0..tour.size {
@@ -231,7 +260,7 @@ proof fn path_is_smoothest(search: Search, routes: [List<Route>], path: [Int], t
   path_has_its_rank(search, routes, path, tour, 0)
   prove every rival: [Int] {
     if is_tour_within(rival, search.lap, search.hits, search.drift) {
-      holds_off(tour, rival, steps, search.restart)
+      holds_off(tour, rival, steps, search.restart, search.priority)
     }
   } by {
     routes_match_any_tour(search, routes, rival, 0)
