@@ -6,7 +6,7 @@
 pub module
 
 part rhythm, pattern, accents, interlock, clashes, rotations, recognition
-part placing, clearance, drift, routes
+part placing, landing, clearance, drift, routes
 part proofs/cycles
 part proofs/rhythm
 part proofs/pattern

@@ -43,12 +43,7 @@ pub fn place_voice(hits: Int, steps: Int, others: [Pattern], clearance: Int = 0)
   claim terminates
   claim never panics
 
-  if clearance < 0 { fail :negative_clearance }
-  if steps < 1 { fail :no_steps }
-  free = free_steps(steps, others, clearance)
-  proof room_is_counted(free, steps, others, clearance)
-  check_fit(hits, free.hits())
-
+  free = checked_free_steps(hits, steps, others, clearance)
   choice = if hits == 0 { List<Int>() } else { best_choice(hits, free, :squares) }
   voice = pattern_of(choice, steps)
   prove every other in others { voice.stays_clear_of(other, clearance) } by {
@@ -64,6 +59,17 @@ pub fn place_voice(hits: Int, steps: Int, others: [Pattern], clearance: Int = 0)
   }
 
   voice
+}
+
+// Returns a voice's free steps, or refuses its clearance, its steps or its hits, in that order.
+fn checked_free_steps(hits: Int, steps: Int, others: [Pattern], clearance: Int) -> Pattern
+    fails Problem {
+  if clearance < 0 { fail :negative_clearance }
+  if steps < 1 { fail :no_steps }
+  free = free_steps(steps, others, clearance)
+  proof room_is_counted(free, steps, others, clearance)
+  check_fit(hits, free.hits())
+  free
 }
 
 // The size of a voice that's yet to be placed.

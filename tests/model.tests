@@ -92,6 +92,21 @@ pub fn placed(free: [Bool], hits: Int) -> List<Bool> {
   List.filled_by(free.size, step => best.has(step))
 }
 
+// Of the choices that drift least, returns the best that has a hit on the landing step, if any has.
+pub fn landed(free: [Bool], hits: Int, landing: Int) -> List<Bool>? {
+  steps = free.size
+  start = landing.floor_mod(steps)
+  all = choices(free, hits)
+  least = all.map(choice => drift(choice, steps)).min()
+  allowed = all.filter(choice => choice.has(start) and drift(choice, steps) == least)
+  best = try allowed.min_by(choice => {
+    counted = choice.map(step => (step - start).floor_mod(steps)).sorted()
+    [squares(choice, steps)] + counted.map(step => -step)
+  })
+
+  List.filled_by(steps, step => best.has(step))
+}
+
 // Of two choices, the one with the lower rank is placed.
 pub fn rank(choice: [Int], steps: Int) -> List<Int> {
   [drift(choice, steps), squares(choice, steps), choice[0]] + choice[1..].map(step => -step)

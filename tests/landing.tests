@@ -1,0 +1,128 @@
+import evenbeats { CannotLand, Overfill, Pattern, Rhythm, land_voice, place_voice }
+import ./model { Band, cells_of }
+
+const kick = "x.....x...x....."
+
+fn around(other: Str, hits: Int, steps: Int, landing: Int, clearance: Int = 0) -> Text {
+  "{land_voice(hits, steps, [Pattern.parse(other)], landing, clearance)}"
+}
+
+test "a snare lands on the backbeat, by any name for one of its steps" {
+  expect around(kick, 2, 16, landing: each(4, 12, 20, -12)) == "....x.......x..."
+  expect "{place_voice(2, 16, [Pattern.parse(kick)])}" == ".x.......x......"
+}
+
+test "with nothing in the way, a voice is the basic rhythm, rotated by the landing step" {
+  expect "{land_voice(5, 13, [], landing: 3)}" == ".x.x..x..x.x."
+  expect "{land_voice(5, 13, [], landing: Int.max_value())}" == "x.x..x.x..x.."
+  expect "{land_voice(5, 13, [], landing: Int.min_value())}" == "x..x.x..x..x."
+  for steps in 1..=24 {
+    for hits in 1..=steps {
+      for landing in -steps..=steps {
+        expect land_voice(hits, steps, [], landing) == Rhythm(hits, steps, landing).pattern()
+      }
+    }
+  }
+}
+
+test "a tie goes to the latest second hit, counted from the landing step" {
+  expect around("x.......", 3, 8, landing: 2) == "..x..x.x"
+  expect around("xxxxx...........", 4, 16, landing: 8) == ".....x..x...x..x"
+}
+
+test "a voice lands around another length, and with a clearance" {
+  expect around("x...............", 3, 12, landing: 2) == "..x...x...x."
+  expect around("x.......", 2, 16, landing: 5, clearance: 2) == ".....x.......x.."
+}
+
+test "placing's own refusals come first, in their order" {
+  landing = each(2, 0)  // Step 2 is free, and step 0 isn't.
+  expect around("x.......", 8, 8, landing) fails :does_not_fit(Overfill { hits: 8, room: 7 })
+  expect around("x.......", -1, 8, landing) fails :does_not_fit(Overfill { hits: -1, room: 7 })
+  expect around("x.......", 1, 0, landing) fails :no_steps
+  expect around("x.......", 1, 0, landing, clearance: -1) fails :negative_clearance
+}
+
+test "a step that isn't free is refused, as it was written" {
+  landing = each(0, 6, 22, -10, Int.min_value())
+  expect around(kick, 2, 16, landing) fails CannotLand { landing }
+  expect around(kick, 1, 16, landing: 17, clearance: 1) fails CannotLand { landing: 17 }
+  expect around("x...............", 1, 12, landing: 4) fails CannotLand { landing: 4 }
+  expect "{CannotLand { landing: -10 }}"
+    == "none of the most even voices that fit has a hit on step -10"
+}
+
+test "a silent voice can't land" {
+  expect around(each(kick, ".", "x"), 0, 16, landing: 20) fails CannotLand { landing: 20 }
+}
+
+test "a free step is refused if landing on it would add to the drift" {
+  // Its opposite step is taken, but a basic rhythm fits elsewhere.
+  expect around(kick, 2, 16, landing: 24) fails CannotLand { landing: 24 }
+
+  // No basic rhythm fits here. Steps 4, 9, 12 and 14 drift by 3, and the placed voice by 2.
+  expect around("xxxx...xx.xx...x", 4, 16, landing: 9) fails CannotLand { landing: 9 }
+}
+
+test "landing may add to the squares, if it adds no drift" {
+  expect around("xxxxxx..........", 4, 16, landing: 7) == "......xx...x...x"
+  expect around("xxxxxx..........", 4, 16, landing: 9) == "......x..x..x..x"
+}
+
+// Expects the voice that trying every choice of these free steps gives, or else a refusal.
+fn expect_best(free: [Bool], hits: Int, others: [Pattern], landing: Int, clearance: Int = 0) {
+  if model.landed(free, hits, landing) is some(cells) {
+    expect land_voice(hits, free.size, others, landing, clearance).cells == cells
+  } else {
+    expect land_voice(hits, free.size, others, landing, clearance) fails CannotLand { landing }
+  }
+}
+
+test "a voice lands as trying every choice would, in every small case" {
+  steps = each(1..=9)
+  for bits in 0..1 << steps {
+    free = cells_of(bits, steps)
+    for hits in 0..=free.count(cell => cell) {
+      for landing in 0..steps { expect_best(free, hits, [Pattern(free).gaps()], landing) }
+    }
+  }
+}
+
+test "a voice lands as trying every choice would, around several others" (
+  band: Band,
+  landing: Int,
+) {
+  others = band.map(cells => Pattern(cells))
+  for clearance in 0..=1 {
+    free = model.free_cells(12, band.map(cells => cells), clearance)
+    for hits in 0..=min(free.count(cell => cell), 3) {
+      expect_best(free, hits, others, landing, clearance)
+    }
+  }
+}
+
+// Ties are rare at random, so this goes through runs of taken steps, which make many.
+test "landing settles ties as trying every choice would, around runs in longer cycles" {
+  steps = each(12, 14, 15, 16, 18, 20, 24)
+  for bar in [steps, steps / 2] {
+    for open in 3..=min(bar - 1, 10 * bar / steps) {
+      other = Pattern(List.filled_by(bar, step => step >= open)).rotated(-2)
+      free = model.free_cells(steps, [other.cells], 0)
+      for hits in 1..=free.count(cell => cell) {
+        for landing in 0..steps { expect_best(free, hits, [other], landing) }
+      }
+    }
+  }
+}
+
+test "a few free steps of a long cycle are landed on as trying every choice would" (
+  picks: List<u8>,
+  length: u8,
+) {
+  steps = Int(length) + 1
+  var free = List.filled(steps, false)
+  for pick in picks.first_items(8) { free[pick % steps] = true }
+  for hits in 1..=free.count(cell => cell) {
+    for landing in picks.first_items(8) { expect_best(free, hits, [Pattern(free).gaps()], landing) }
+  }
+}
