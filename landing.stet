@@ -34,3 +34,30 @@ pub fn land_voice(
   if counted[0] != 0 { fail CannotLand { landing } }
   pattern_of(moved_later(counted, start, steps), steps)
 }
+
+// A voice that's yet to be placed, with a landing step or none.
+pub data Request { hits: Int, steps: Int, landing: Int? = none }
+
+// Returns a voice for each request. Each is placed around the others and the voices before it,
+// which don't keep its landing step free.
+pub fn land_voices(requests: [Request], others: [Pattern], clearance: Int = 0) -> List<Pattern>
+    fails Problem | CannotLand {
+  if clearance < 0 { fail :negative_clearance }
+
+  var voices = List<Pattern>(), taken = copy others
+  for request in requests {
+    voice = request.place(taken, clearance)
+    taken.push(voice)
+    voices.push(voice)
+  }
+
+  voices
+}
+
+fn Request.place(self, others: [Pattern], clearance: Int) -> Pattern fails Problem | CannotLand {
+  if @landing is some(step) {
+    land_voice(@hits, @steps, others, step, clearance)
+  } else {
+    place_voice(@hits, @steps, others, clearance)
+  }
+}

@@ -1,4 +1,7 @@
-import evenbeats { CannotLand, Overfill, Pattern, Rhythm, land_voice, place_voice }
+import evenbeats {
+  CannotLand, Counts, Overfill, Pattern, Request, Rhythm, land_voice, land_voices, place_voice,
+  place_voices,
+}
 import ./model { Band, cells_of }
 
 const kick = "x.....x...x....."
@@ -125,4 +128,86 @@ test "a few free steps of a long cycle are landed on as trying every choice woul
   for hits in 1..=free.count(cell => cell) {
     for landing in picks.first_items(8) { expect_best(free, hits, [Pattern(free).gaps()], landing) }
   }
+}
+
+fn several_around(other: Str, requests: [Request], clearance: Int = 0) -> List<Text> {
+  land_voices(requests, [Pattern.parse(other)], clearance).map(voice => "{voice}")
+}
+
+test "each voice of a list has a landing step of its own, or none" {
+  requests = [
+    Request { hits: 2, steps: 16, landing: 4 },
+    Request { hits: 4, steps: 16 },
+    Request { hits: 1, steps: 16, landing: 14 },
+  ]
+
+  expect several_around(kick, requests)
+    == ["....x.......x...", ".x...x...x...x..", "..............x."]
+  expect several_around(kick, []).is_empty()
+}
+
+test "an earlier voice doesn't keep a later one's landing step free" {
+  requests = [Request { hits: 2, steps: 16 }, Request { hits: 1, steps: 16, landing: 17 }]
+  expect several_around(kick, requests) fails CannotLand { landing: 17 }
+}
+
+test "a list is refused for its clearance, and then voice by voice" {
+  on_the_kick = Request { hits: 1, steps: 16, landing: -16 }
+  too_full = Request { hits: 14, steps: 16, landing: 4 }
+  no_steps = Request { hits: 1, steps: 0, landing: 4 }
+  expect several_around(kick, [on_the_kick, too_full, no_steps]) fails CannotLand { landing: -16 }
+  expect several_around(kick, [too_full, on_the_kick]) fails :does_not_fit(Overfill {
+    hits: 14,
+    room: 13,
+  })
+
+  expect several_around(kick, [no_steps, on_the_kick]) fails :no_steps
+  expect several_around(kick, [on_the_kick], clearance: -1) fails :negative_clearance
+  expect several_around(kick, [], clearance: -1) fails :negative_clearance
+}
+
+test "a list with no landing steps is placed as its counts are" {
+  counts = [
+    Counts { hits: 1, steps: 8 },
+    Counts { hits: 0, steps: 5 },
+    Counts { hits: 2, steps: 16 },
+  ]
+  requests = counts.map(wanted => Request { hits: wanted.hits, steps: wanted.steps })
+  others = [Pattern.parse("x.......")]
+  clearance = each(0, 1)
+  expect land_voices(requests, others, clearance) == place_voices(counts, others, clearance)
+}
+
+type Few = Int where 0 <= it <= 3
+
+test "several voices land as trying every choice would in turn" (
+  sizes: List<(Few, Few, Int?)>,
+  is_spaced: Bool,
+) {
+  requests =
+    sizes.map(((hits, bars, landing)) => Request { hits, steps: [4, 8, 12, 16][bars], landing })
+  other = Pattern.parse("x.......")
+  clearance = Int(is_spaced)
+  var voices: List<List<Bool>> = [other.cells]
+  for Request { hits, steps, landing } in requests {
+    free = model.free_cells(steps, voices, clearance)
+    room = free.count(cell => cell)
+    if hits > room {
+      expect land_voices(requests, [other], clearance) fails :does_not_fit(Overfill { hits, room })
+      return
+    }
+
+    if landing is some(step) {
+      cells = model.landed(free, hits, step) else {
+        expect land_voices(requests, [other], clearance) fails CannotLand { landing: step }
+        return
+      }
+
+      voices.push(cells)
+    } else {
+      voices.push(model.placed(free, hits))
+    }
+  }
+
+  expect land_voices(requests, [other], clearance).map(voice => voice.cells) == voices[1..]
 }
