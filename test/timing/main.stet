@@ -1,13 +1,15 @@
-// Times placing at the sizes that it has to handle quickly. test/timing.sh builds and runs this.
+// Times placing, with a landing step and without, at the sizes that it has to handle quickly.
+// test/timing.sh builds and runs this.
 
-import evenbeats { Pattern, Rhythm, count_clashes, place_voice }
+import evenbeats { Pattern, Rhythm, count_clashes, land_voice, place_voice }
 
 fn check(what: Str, is_right: Bool) {
   if not is_right { panic("failed: {what}") }
   Console.print("ok: {what}")
 }
 
-// Returns how long it took to place a voice around the other, and checks the voice.
+// Places a voice around the other, and then lands one on a step that the first shows to be
+// possible. Checks both voices, and returns the longer time.
 fn time_placing(hits: Int, steps: Int, other: Pattern) -> Duration {
   start = Clock.monotonic()
   voice = place_voice(hits, steps, [other])
@@ -15,7 +17,14 @@ fn time_placing(hits: Int, steps: Int, other: Pattern) -> Duration {
     panic("wrong answer: placing {hits} in {steps}")
   }
 
-  Clock.monotonic() - start
+  landing = voice.next_hit(steps / 2) else panic("the voice has hits")
+  placed = Clock.monotonic()
+  landed = land_voice(hits, steps, [other], landing)
+  if landed.hits() != hits or count_clashes([landed, other]) != 0 or not landed.is_hit(landing) {
+    panic("wrong answer: landing {hits} in {steps}")
+  }
+
+  max(placed - start, Clock.monotonic() - placed)
 }
 
 // A long run of taken steps forces the most drift, which leaves each hit the most steps to try.
