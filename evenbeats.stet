@@ -22,6 +22,7 @@ part proofs/moves
 part proofs/anchors
 part proofs/placing
 part proofs/basic
+part proofs/landing
 
 // Why a request was refused.
 pub type Problem =

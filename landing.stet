@@ -25,14 +25,97 @@ pub fn land_voice(
   landing: Int,
   clearance: Int = 0,
 ) -> Pattern fails Problem | CannotLand {
+  spec room = room_for(steps, others, clearance)
+  claim if clearance < 0 { fails :negative_clearance }
+  claim if clearance >= 0 and steps < 1 { fails :no_steps }
+  claim if clearance >= 0 and steps >= 1 and not (0 <= hits <= room) {
+    fails :does_not_fit(asked) and asked.hits == hits and asked.room == room
+  }
+
+  // Anything else is refused only if each choice with that hit drifts more than some other.
+  claim if clearance >= 0 and steps >= 1 and 0 <= hits <= room and fails {
+    fails CannotLand(refusal) and refusal.landing == landing and every choice: [Int] {
+      if is_choice(choice, hits, steps, others, clearance)
+          and choice.has(landing.floor_mod(steps)) {
+        any rival: [Int] {
+          is_choice(rival, hits, steps, others, clearance)
+            and drift_of(rival, steps) < drift_of(choice, steps)
+        }
+      }
+    }
+  }
+
+  claim if succeeds { result.sounds(landing) }
+  claim if succeeds { result.steps() == steps and result.hits() == hits }
+  claim if succeeds {
+    every other in others { result.stays_clear_of(other, clearance) }
+  }
+
+  // No other choice of free steps drifts less, and none with that hit wins by the rules for ties.
+  claim if succeeds {
+    position = landing.floor_mod(steps)
+    is_choice(result.hit_steps(), hits, steps, others, clearance) and every rival: [Int] {
+      if is_choice(rival, hits, steps, others, clearance) {
+        drift_of(result.hit_steps(), steps) <= drift_of(rival, steps)
+          and if rival.has(position) {
+            not is_better(
+              counted_from(rival, position, steps),
+              counted_from(result.hit_steps(), position, steps),
+              steps,
+            )
+          }
+      }
+    }
+  }
+
+  // If any rotation of the basic rhythm fits, the voice is a basic rhythm.
+  claim if succeeds {
+    every rhythm: Rhythm {
+      if rhythm.hits == hits and rhythm.steps == steps and rhythm.is_free_of(others, clearance) {
+        any basic: Rhythm { basic.plays(result) }
+      }
+    }
+  }
+
+  claim terminates
+  claim never panics
+
   free = checked_free_steps(hits, steps, others, clearance)
   if hits == 0 or not free.is_hit(landing) { fail CannotLand { landing } }
 
-  // The cycle is searched from the landing step, so a choice that has a hit there comes first.
   start = landing.floor_mod(steps)
-  counted = best_choice(hits, free.rotated(-start), :first_hit)
-  if counted[0] != 0 { fail CannotLand { landing } }
-  pattern_of(moved_later(counted, start, steps), steps)
+  choice = best_choice_from(start, hits, free)
+  if not choice.has(start) { fail CannotLand { landing } }
+
+  voice = pattern_of(choice, steps)
+  prove every other in others { voice.stays_clear_of(other, clearance) } by {
+    free_hits_stay_clear(voice, other, clearance)
+  }
+
+  prove every rhythm: Rhythm {
+    if rhythm.hits == hits and rhythm.steps == steps and rhythm.is_free_of(others, clearance) {
+      any basic: Rhythm { basic.plays(voice) }
+    }
+  } by {
+    best_is_basic(free, rhythm, choice, voice)
+  }
+
+  voice
+}
+
+// Searches the cycle from step `start`, so that of the choices that drift least, any that have a
+// hit there come first.
+fn best_choice_from(start: Int, hits: Int, free: Pattern) -> List<Int> {
+  proved require 0 < hits <= free.hits() and 0 <= start < free.cells.size
+  claim free.offers(result, hits)
+  claim every rival: [Int] {
+    if free.offers(rival, hits) { lands_as_well(result, rival, start, free.cells.size) }
+  }
+
+  turned = free.rotated(-start)
+  counted = best_choice(hits, turned, :first_hit)
+  proof turning_back_keeps_the_best(free, turned, start, counted)
+  moved_later(counted, start, free.steps())
 }
 
 // A voice that's yet to be placed, with a landing step or none.
@@ -60,4 +143,11 @@ fn Request.place(self, others: [Pattern], clearance: Int) -> Pattern fails Probl
   } else {
     place_voice(@hits, @steps, others, clearance)
   }
+}
+
+// How far each hit is after step `start`, in order round the cycle from there.
+pub spec fn counted_from(choice: [Int], start: Int, steps: Int) -> [Int] {
+  claim result.size == choice.size
+
+  moved(choice, steps - start, steps)
 }
