@@ -4,7 +4,7 @@ A Stet package that spreads hits over a cycle as evenly as whole steps allow, fo
 Add it to your program with `stet add PATH/TO/THIS/FOLDER me/evenbeats`, and then:
 
 ```stet
-import me/evenbeats { Pattern, Rhythm, count_clashes, place_voice }
+import me/evenbeats { Pattern, Rhythm, count_clashes, land_voice, place_voice }
 
 fn main() {
   rhythm = Rhythm(5, 13)
@@ -22,6 +22,10 @@ fn main() {
   Console.print("{place_voice(5, 12, [kick])}")  // .x.x..x..x.x
   Console.print("{place_voice(3, 16, [kick], clearance: 2)}")  // ...x....x....x..
 
+  groove = Pattern.parse("x.....x...x.....")
+  snare = land_voice(2, 16, [groove], landing: 4)
+  Console.print("{snare}")  // ....x.......x..., on the backbeat
+
   match Pattern.parse("x.xx.xx.").recognize() {
     :even(found) => Console.print("{found}")  // 5 in 8, rotated by 6
     :uneven(found) => Console.print("compare steps {found.fuller.start} and {found.emptier.start}")
@@ -32,7 +36,7 @@ fn main() {
 demo/main.stet is a longer tour. Build it with `stet build demo/main.stet -o tmp/demo`, and run `tmp/demo`.
 
 ## The calls
-Steps count from 0, and a cycle repeats in both directions, so every Int is a step. A positive rotation moves hits later. A request that can't be met, such as 9 hits in 8 steps, fails with a `Problem` that says why.
+Steps count from 0, and a cycle repeats in both directions, so every Int is a step. A positive rotation moves hits later. A request that can't be met, such as 9 hits in 8 steps, fails with a `Problem` that says why, or with `CannotLand` if it's the landing step that can't be met.
 
 A `Rhythm` is just its `hits`, `steps` and `rotation`, so it can be as long as an Int allows. A `Pattern` has a cell for each step, so it can hold any cycle that fits in memory.
 
@@ -49,6 +53,8 @@ A `Rhythm` is just its `hits`, `steps` and `rotation`, so it can be as long as a
 | `pattern.fit_voices(counts)` | Several voices, each in the gaps left by those before it. |
 | `place_voice(hits, steps, others, clearance = 0)` | A voice that's as even in time as it can be, while it stays more than `clearance` steps from the hits of the others, which may have any lengths. |
 | `place_voices(counts, others, clearance = 0)` | A voice for each `Counts { hits, steps }`, placed in turn around the others and those before it. |
+| `land_voice(hits, steps, others, landing, clearance = 0)` | A placed voice that has a hit on step `landing`. |
+| `land_voices(requests, others, clearance = 0)` | A voice for each `Request { hits, steps, landing = none }`, in turn. One with no landing step is placed as usual. |
 | `shared_cycle(voices)` | The number of steps until voices of any lengths line up again. |
 | `count_clashes(voices)` | How often, in that time, a pair of them hit on one step. |
 | `pattern.suggest_rotation(others)` | The rotation that clashes least with the others. In a tie it's the smallest move, and later before earlier. |
@@ -78,6 +84,22 @@ What placing a voice costs:
 - If none fits, it also takes hits × drift², with the drift in steps, for each starting point that it tries. There's at most one for each run of taken steps. The slowest that we found for 256 steps took 0.02 seconds. In 10,000 steps, 7,001 hits around `x...` take about a second and a half. Around a run of 5,000 taken steps, 100 hits take 2 seconds, and 1,000 take 20. If every fourth step is taken as well, 100 take 35.
 - It needs about 50 bytes for each step and each hit, and if no basic rhythm fits, up to 100 × hits × drift more.
 
+## Landing on a step
+Of equally good voices, `place_voice` takes the earliest, so 2 in 16 around `x.....x...x.....` is `.x.......x......`. `land_voice` takes one with a hit on the step that you name. Landing on 4, that snare is `....x.......x...`, and so it is for 12, 20 and -12. The pattern still starts at step 0.
+
+A landing step never makes a voice drift more. Of the choices that drift least of all, and have that hit, the voice has:
+1. the least sum of squares, which may be more than without a landing step;
+2. then, counted from the landing step round the cycle, the latest second hit, the latest third, and so on.
+
+So with nothing in the way, it's the basic rhythm, rotated by the landing step.
+
+Placing's refusals come first. After those, a voice fails with `CannotLand { landing }`, which has the step as you wrote it, if:
+- it has no hits;
+- the step isn't free; or
+- a hit there would make it drift more. That snare can't land on 8, since step 0 is taken, and a basic rhythm fits elsewhere.
+
+In a list, an earlier voice doesn't keep a later one's landing step free, so put the voices that land first. Landing costs about as much time and memory as placing, and so does a refusal for drifting more.
+
 ## What's proved
 - A rhythm's cycle has exactly the requested hits, and any two equally long stretches of it differ by at most one hit. Its pattern has the same hits on the same steps.
 - Unless it's silent, a rhythm has a hit on step `rotation`. Each other hit is on its exact time from there, or the first step after it.
@@ -85,9 +107,11 @@ What placing a voice costs:
 - Accents fall only on hits, and each layer has the requested number. With the rests left out, the result of `accents` is a basic rhythm. Each layer of `accent_levels` is what `accents` gives on the layer before.
 - Fitted voices have the requested hits, and share no step with the pattern or with each other. With the taken steps left out, the result of `fit_voice` is a basic rhythm. Each of `fit_voices`' voices is what `fit_voice` gives in the gaps left by the pattern and the earlier voices.
 - A placed voice has the requested hits and steps. However long it plays, none of its hits is on or within the clearance of another voice's hit.
-- No other choice of free steps drifts less than a placed voice, or wins by the rules for ties. If any rotation of the basic rhythm fits, the voice is a basic rhythm.
-- Each of `place_voices`' voices is what `place_voice` gives around the others and the earlier voices.
-- Placing is refused only for a negative clearance, no steps, or hits that are negative or more than the free steps, in that order. The room is the number of free steps, and in a list it's the first such voice that's refused.
+- No other choice of free steps drifts less than a placed voice. If any rotation of the basic rhythm fits, the voice is a basic rhythm. All of that holds with a landing step or without.
+- Without a landing step, no other choice wins by the rules for ties. With one, the voice has a hit on it, and no other choice with that hit wins by landing's rules for ties.
+- Each of `place_voices`' voices is what `place_voice` gives around the others and the earlier voices. Each of `land_voices`' is what `land_voice` gives there, or `place_voice` if it has no landing step.
+- Without a landing step, placing is refused only for a negative clearance, no steps, or hits that are negative or more than the free steps, in that order. The room is the number of free steps, and in a list it's the first such voice that's refused.
+- With a landing step, those refusals come first. Any other is a `CannotLand` with the step as it was written, and only if none of the choices that drift least has a hit there. In a list, it's again the first voice that can't be placed.
 - Rhythms, accents and fitted voices are refused only if their counts are impossible. Rotations are refused only if the shared cycle is too long for an Int. Every refusal gives the right `Problem`, with the right numbers.
 - A pattern has just the cells or symbols that it was made from, and is refused only if there are none or a symbol is unknown. It prints as `x` and `.`, and reads back the same.
 - `count_clashes` gives what a walk through every step of the shared cycle would.
@@ -104,7 +128,7 @@ What placing a voice costs:
 - A group's arrangement is one that no single move improves. Moving two voices at once may do better.
 
 ## What's only tested
-- The text of a `Problem` or a rhythm, and that the first is reported if several counts of accents or fitted voices don't fit.
-- That with nothing in the way, the basic rhythm that's placed is the unrotated one.
+- The text of a `Problem`, a `CannotLand` or a rhythm, and that the first is reported if several counts of accents or fitted voices don't fit.
+- That with nothing in the way, the basic rhythm that's placed is the unrotated one, or the one that's rotated by the landing step.
 - Which arrangement a group gets, if there are several that no single move improves. A few examples check that.
-- That the calls finish on long cycles. test/large.stet tries two million steps, or 10,000 for a rotation against an equally long voice. test/timing.sh times placing at 256 and 10,000 steps.
+- That the calls finish on long cycles. test/large.stet tries two million steps, or 10,000 for a rotation against an equally long voice. test/timing.sh times placing at 256 and 10,000 steps, with a landing step and without.
