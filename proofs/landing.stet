@@ -22,8 +22,6 @@ spec fn lands_as_well(choice: [Int], rival: [Int], start: Int, steps: Int) -> Bo
 proof fn counting_starts_on_the_hit(choice: [Int], start: Int, steps: Int) {
   require is_rising(choice, steps), 0 <= start < steps
   claim choice.has(start) == (counted_from(choice, start, steps)[0] == 0)
-
-  moving_renumbers(choice, steps - start, steps)
 }
 
 proof fn counting_undoes_moving(counted: [Int], start: Int, steps: Int) {
@@ -40,8 +38,6 @@ proof fn counted_steps_are_free(free: Pattern, turned: Pattern, start: Int, choi
   require turned.is_rotation_of(free, -start), 0 <= start < steps, free.offers(choice, choice.size)
 
   claim turned.offers(counted_from(choice, start, steps), choice.size)
-
-  moving_renumbers(choice, steps - start, steps)
 }
 
 proof fn turning_back_keeps_the_best(free: Pattern, turned: Pattern, start: Int, counted: [Int]) {
@@ -69,12 +65,10 @@ proof fn turning_back_keeps_the_best(free: Pattern, turned: Pattern, start: Int,
   } by {
     counted_steps_are_free(free, turned, start, rival)
     moving_keeps_shape(rival, steps - start, steps)
+
+    // A rival with a hit on `start` has the earliest first hit that there can be, counted from
+    // there.
     counting_starts_on_the_hit(rival, start, steps)
     prove not outranks(counted_from(rival, start, steps), counted, steps, :first_hit)
-    prove drift_of(choice, steps) <= drift_of(rival, steps)
-    prove counted[0] >= 0
-    prove if rival.has(start) {
-      not is_better(counted_from(rival, start, steps), counted, steps)
-    }
   }
 }
