@@ -112,7 +112,7 @@ In a list, an earlier voice doesn't keep a later one's landing step free, so put
 - Each of `place_voices`' voices is what `place_voice` gives around the others and the earlier voices. Each of `land_voices`' is what `land_voice` gives there, or `place_voice` if it has no landing step.
 - Without a landing step, placing is refused only for a negative clearance, no steps, or hits that are negative or more than the free steps, in that order. The room is the number of free steps, and in a list it's the first such voice that's refused.
 - With a landing step, those refusals come first. Any other is a `CannotLand` with the step as it was written, and only if none of the choices that drift least has a hit there. In a list, it's again the first voice that can't be placed.
-- Rhythms, accents and fitted voices are refused only if their counts are impossible. Rotations are refused only if the shared cycle is too long for an Int. Every refusal gives the right `Problem`, with the right numbers.
+- Rhythms, accents and fitted voices are refused only if their counts are impossible. Rotations are refused only if the shared cycle is too long for an Int. Every `Problem` is the right one, with the right numbers.
 - A pattern has just the cells or symbols that it was made from, and is refused only if there are none or a symbol is unknown. It prints as `x` and `.`, and reads back the same.
 - `count_clashes` gives what a walk through every step of the shared cycle would.
 - A suggested rotation never clashes more than the original, or than any other rotation. In a tie it's the smallest move, and later before earlier.
