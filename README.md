@@ -101,34 +101,50 @@ Placing's refusals come first. After those, a voice fails with `CannotLand { lan
 In a list, an earlier voice doesn't keep a later one's landing step free, so put the voices that land first. Landing costs about as much time and memory as placing, and so does a refusal for drifting more.
 
 ## What's proved
+No call in the table panics, whatever it's given, unless memory runs out.
+
+**Rhythms and patterns**
 - A rhythm's cycle has exactly the requested hits, and any two equally long stretches of it differ by at most one hit. Its pattern has the same hits on the same steps.
 - Unless it's silent, a rhythm has a hit on step `rotation`. Each other hit is on its exact time from there, or the first step after it.
 - The next hit is a hit, and none is skipped on the way, from any step.
-- Accents fall only on hits, and each layer has the requested number. With the rests left out, the result of `accents` is a basic rhythm. Each layer of `accent_levels` is what `accents` gives on the layer before.
-- Fitted voices have the requested hits, and share no step with the pattern or with each other. With the taken steps left out, the result of `fit_voice` is a basic rhythm. Each of `fit_voices`' voices is what `fit_voice` gives in the gaps left by the pattern and the earlier voices.
-- A placed voice has the requested hits and steps. However long it plays, none of its hits is on or within the clearance of another voice's hit.
-- No other choice of free steps drifts less than a placed voice. If any rotation of the basic rhythm fits, the voice is a basic rhythm. All of that holds with a landing step or without.
-- Without a landing step, no other choice wins by the rules for ties. With one, the voice has a hit on it, and no other choice with that hit wins by landing's rules for ties.
-- Each of `place_voices`' voices is what `place_voice` gives around the others and the earlier voices. Each of `land_voices`' is what `land_voice` gives there, or `place_voice` if it has no landing step.
-- Without a landing step, placing is refused only for a negative clearance, no steps, or hits that are negative or more than the free steps, in that order. The room is the number of free steps, and in a list it's the first such voice that's refused.
-- With a landing step, those refusals come first. Any other is a `CannotLand` with the step as it was written, and only if none of the choices that drift least has a hit there. In a list, it's again the first voice that can't be placed.
-- Rhythms, accents and fitted voices are refused only if their counts are impossible. Rotations are refused only if the shared cycle is too long for an Int. Every `Problem` is the right one, with the right numbers.
-- A pattern has just the cells or symbols that it was made from, and is refused only if there are none or a symbol is unknown. It prints as `x` and `.`, and reads back the same.
-- `count_clashes` gives what a walk through every step of the shared cycle would.
-- A suggested rotation never clashes more than the original, or than any other rotation. In a tie it's the smallest move, and later before earlier.
-- A group's suggested rotations never clash more than the originals, and are all 0 unless they clash less. The first is always 0, and none is more than half its voice's cycle. The search for them ends, and only when rotating any one voice, even the first, wouldn't reduce the group's clashes.
+- A pattern has just the cells or symbols that it was made from. It prints as `x` and `.`, and reads back the same.
 - A pattern that's called even is exactly the reported rhythm. Every basic rhythm's pattern is called even, with the smallest rotation that fits.
 - A pattern that's called uneven really has the two reported stretches, which differ by two hits or more. They're the first fullest and the first emptiest of their length, and no two shorter stretches differ by more than one hit.
-- No call in the table panics, whatever it's given, unless memory runs out.
+
+**Accents and fitted voices**
+- Accents fall only on hits, and each layer has the requested number. Counting only the pattern's hits, they form a basic rhythm.
+- A fitted voice has the requested hits, and shares no step with the pattern. Counting only the pattern's rests, it's a basic rhythm.
+- `accent_levels` picks each layer from the one before, as `accents` would. `fit_voices` fits each voice into the gaps that are left, as `fit_voice` would, so no two share a step.
+
+**Placed voices, with a landing step or without**
+- A voice has the requested hits and steps, and a hit on its landing step if it has one.
+- However long it plays, none of its hits is on or within the clearance of another voice's hit.
+- No other choice of free steps drifts less. If any rotation of the basic rhythm fits, the voice is a basic rhythm. A landing step that would break either rule is refused.
+- Ties are settled by the numbered rules above, for placing or for landing.
+- In a list, each voice is what `place_voice` or `land_voice` would give around the others and the earlier voices.
+
+**Clashes and rotations**
+- `count_clashes` gives what a walk through every step of the shared cycle would.
+- A suggested rotation never clashes more than the original, or than any other rotation. In a tie it's the smallest move, and later before earlier.
+- A group's suggested rotations never clash more than the originals, and are all 0 unless they clash less. The first voice stays put, and none moves by more than half its cycle.
+- The search for a group's rotations always ends. When it does, rotating any one voice, even the first, wouldn't reduce the clashes.
+
+**Refusals**
+- Rhythms, accents and fitted voices are refused only if their counts are impossible, and a pattern only if it's empty or has an unknown symbol.
+- Rotations are refused only if the shared cycle is too long for an Int. Counting clashes is refused only then, or if the count is too large for an Int. A next hit is refused only if its step is too large for an Int.
+- Placing is refused only for a negative clearance, no steps, or hits that are negative or more than the free steps, in that order. After those, a landing step is refused only if none of the choices that drift least has a hit there. A list is refused for its first voice that can't be placed.
+- Each refusal gives a true reason, with the right numbers, such as how many hits there was room for, or the landing step as you wrote it.
 
 ## Where the proofs stop
-- They don't cover running out of memory, or how long a call takes. `rhythm.pattern()` needs a byte for each step and has no limit, so a cycle that's too long for memory stops the program. So does placing a voice of that length, even if its hits would be refused. Check a length that comes from outside before you call either.
-- Accents are even over the hits, and fitted voices over the free steps. Neither need be even in time.
+- They don't cover how long a call takes. If no basic rhythm fits, placing a voice of 10,000 steps or more can take many minutes.
+- They don't cover running out of memory, which stops the program. No length is refused for being too long. `rhythm.pattern()` needs a byte for each step, and placing needs about 50 or more. Placing takes some of that before it checks the hits, so even a request that would be refused can stop the program. Check a length that comes from outside before you pass it on.
+- Accents are even over the hits, and fitted voices over the rests. Neither need be even in time.
 - Voices are placed one at a time, so a list may be refused though another order would have fitted.
 - A group's arrangement is one that no single move improves. Moving two voices at once may do better.
 
 ## What's only tested
-- The text of a `Problem`, a `CannotLand` or a rhythm, and that the first is reported if several counts of accents or fitted voices don't fit.
+- The text of a `Problem`, a `CannotLand` or a rhythm.
+- That if several counts of accents or fitted voices don't fit, it's the first that's reported.
 - That with nothing in the way, the basic rhythm that's placed is the unrotated one, or the one that's rotated by the landing step.
 - Which arrangement a group gets, if there are several that no single move improves. A few examples check that.
 - That the calls finish on long cycles. test/large.stet tries two million steps, or 10,000 for a rotation against an equally long voice. test/timing.sh times placing at 256 and 10,000 steps, with a landing step and without.
