@@ -1,8 +1,7 @@
 # Notes
 
 ## Open questions about the spec
-1. **Should a landing step be allowed to make a voice drift more?** Rules 9 and 10 say no, and the ticket on landing doesn't lift them, so such a request is refused, though its step is free. 2 in 16 around `x.....x...x.....` can't land on step 8, since step 0 is taken, and a basic rhythm fits elsewhere. Allowing it would mean limiting those two rules to the voices that have that hit.
-2. **Should a landing step be allowed to make the squares larger?** No rule that must always hold forbids it, so it is, as long as the voice still drifts least. 4 in 16 around `xxxxxx..........`, landing on 7, is `......xx...x...x`, whose squares sum to 82, where 76 is possible. If a landing step should only settle ties, this would be refused too.
+None.
 
 ## Rules that must always hold
 1. A cycle has exactly the number of hits that I asked for.
@@ -41,6 +40,7 @@
 ## Landing
 - A landing step is any whole number, so in 16 steps, 20 and -12 both mean step 4. The voice's pattern still starts at step 0.
 - Of the choices that drift least of all, I get one that has a hit on the landing step. Of those, it has the least sum of squares, and then, counted from the landing step round the cycle, the latest second hit, the latest third and so on.
+- A landing step that would make the voice drift more is refused, even if it's free. One that only makes the squares larger is allowed.
 - In a list, each voice has a landing step of its own, or none. An earlier voice doesn't keep a later one's landing step free.
 - For each voice, placing's other refusals come first. Then it's refused if it has no hits, if its landing step isn't free, or if every choice with that hit drifts more than the least. All three have one reason, which gives the landing step as I wrote it.
 - A program that places voices without landing steps needs no change, even if it takes a `Counts` apart or matches every `Problem`.
