@@ -1,7 +1,8 @@
 // Runs the jobs that have to be quick on a day or a week of seconds. test/duty_cycles.sh builds and
 // runs this.
 
-import evenbeats { Pattern, Rhythm, count_clashes }
+import evenbeats { Pattern, Rhythm, count_clashes, shared_cycle }
+import random
 
 const day = 86_400
 
@@ -34,4 +35,45 @@ fn count_pumps_and_lights() {
   check_quickly("counting in a long shared cycle", () => count_clashes(primes) == 602_762_722)
 }
 
-fn main() { count_pumps_and_lights() }
+// Counts the pairs on each step of the shared cycle. Voices of one length are added up first, so
+// that this is quick however short they are.
+fn walk(voices: [Pattern]) -> Int {
+  var tallies = Map<Int, List<Int>>()
+  for voice in voices {
+    edit tally = tallies.get_or_insert_by(voice.steps(), () => List.filled(voice.steps(), 0))
+    for step, is_hit in voice.cells { tally[step] += Int(is_hit) }
+  }
+
+  var clashes = 0
+  for step in 0..shared_cycle(voices) {
+    playing = tallies.map((steps, tally) => tally[step % steps]).sum()
+    clashes += playing * (playing - 1) / 2
+  }
+
+  clashes
+}
+
+// Draws a few lengths, and gives each as many steps as 300 days, in up to 30,000 voices. So a few
+// long voices may be shuffled among very many short ones.
+fn count_drawn_groups() {
+  var rng = random.new(1)
+  for _ in 0..8 {
+    var lengths: List<Int> = [8, 16, 60, 256, 600, 3_600, day / 2, day]
+    rng.shuffle(edit lengths)
+
+    var voices = List<Pattern>()
+    for steps in lengths[..rng.between(1, 5)] {
+      shape = Rhythm(rng.between(1, steps), steps).pattern()
+      for _ in 0..min(300 * day / steps, 30_000) { voices.push(shape.rotated(rng.below(steps))) }
+    }
+
+    rng.shuffle(edit voices)
+    clashes = walk(voices)
+    check_quickly("counting {voices.size} drawn voices", () => count_clashes(voices) == clashes)
+  }
+}
+
+fn main() {
+  count_pumps_and_lights()
+  count_drawn_groups()
+}
