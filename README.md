@@ -62,7 +62,7 @@ A `Rhythm` is just its `hits`, `steps` and `rotation`, so it can be as long as a
 | `pattern.recognize()` | `:even(rhythm)` with the smallest rotation that fits, or `:uneven(imbalance)` with the shortest two stretches that differ by two hits or more. |
 
 A rhythm's `is_hit` and `next_hit` take constant time. Most calls on a pattern are linear in its length, for each layer or voice that they make. These take longer:
-- `count_clashes` compares each pair of voices, which is about five seconds for 10,000 voices of 16 steps.
+- `count_clashes` makes a copy of the voices, and goes through them once for each length that they come in. So with a few lengths, twice as many voices take twice as long. 1,000 voices of 86,400 steps take a tenth of a second, and with 1,000 of 3,600 as well, under half a second.
 - `suggest_rotation` goes through the hits once for each rotation, until the others repeat. That's quick against a short bar. Against an equally long voice it can be steps × hits, which is five to ten seconds for 50,000 hits in 100,000 steps.
 - `suggest_rotations` does that for each voice, and again until none moves.
 

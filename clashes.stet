@@ -49,12 +49,19 @@ pub fn count_clashes(voices: [Pattern]) -> Int fails Problem {
   claim never panics
 
   span = shared_cycle(voices)
-  var total = 0
-  for index, voice in voices {
-    invariant total == clashes_among(voices[..index], span)
 
-    added = count_clashes_with(voice, voices[..index], span)
-    proof clashes_only_grow(voices, index + 1, span)
+  // Voices of one length share their costs. With the longest first, working out the costs for the
+  // next length takes just one pass over the voices so far.
+  ordered = voices.sorted_by(voice => -voice.steps())
+  proof order_keeps_clashes(ordered, voices, span)
+
+  var total = 0, costs = List<i128>()
+  for index, voice in ordered {
+    invariant total == clashes_among(ordered[..index], span)
+    invariant are_costs(costs, ordered[..index], span)
+
+    added = join_in(voice, ordered[..index], span, edit costs)
+    proof clashes_only_grow(ordered, index + 1, span)
     if added > Int.max_value() - total { fail :too_many_clashes }
     total += Int(added)
   }
@@ -62,20 +69,42 @@ pub fn count_clashes(voices: [Pattern]) -> Int fails Problem {
   total
 }
 
-fn count_clashes_with(voice: Pattern, others: [Pattern], span: Int) -> i128 {
-  proved require line_up_after(others, span) and span % voice.cells.size == 0
-  claim result == clashes_with(voice, others, span)
+// Returns the voice's clashes with the earlier ones, and adds its hits to their costs. Those are
+// only worked out again if they're for another length.
+fn join_in(voice: Pattern, earlier: [Pattern], span: Int, edit costs: List<i128>) -> i128 {
+  proved require line_up_after(earlier, span) and span % voice.cells.size == 0
+  proved require are_costs(costs, earlier, span)
+  claim result == clashes_with(voice, earlier, span)
+  claim are_costs(costs, earlier + [voice], span)
 
-  costs = step_costs(voice.steps(), others, span)
+  steps = voice.steps()
+  laps = span / steps
+  if costs.size != steps { costs = step_costs(steps, earlier, span) }
+
   var total = i128(0)
   for step, is_hit in voice.cells {
-    invariant total == cost_of_hits(voice, step, 0, others, span / voice.cells.size)
+    invariant total == cost_of_hits(voice, step, 0, earlier, laps)
+    invariant costs.size == steps and every at, cost in costs {
+      cost
+        == cost_of_step(earlier, at, steps, laps)
+          + if at < step and voice.cells[at] { laps } else { 0 }
+    }
 
-    proof cost_fits(voice, step + 1, 0, others, span)
-    if is_hit { total += costs[step] }
+    proof cost_fits(voice, step + 1, 0, earlier, span)
+    if is_hit {
+      proof step_cost_is_bounded(earlier, step, steps, laps)
+      total += costs[step]
+      costs[step] += laps
+    }
   }
 
-  proof costs_add_up(voice, 0, voice, others, span)
+  proof costs_add_up(voice, 0, voice, earlier, span)
+  prove every at in 0..steps {
+    meetings(voice, at, steps, laps) == if voice.cells[at] { laps } else { 0 }
+  } by {
+    meets_itself_each_lap(voice, at, laps)
+  }
+
   total
 }
 
@@ -83,10 +112,7 @@ fn count_clashes_with(voice: Pattern, others: [Pattern], span: Int) -> i128 {
 // with the others in `span` steps.
 fn step_costs(steps: Size, others: [Pattern], span: Int) -> List<i128> {
   proved require steps > 0 and line_up_after(others, span) and span % steps == 0
-  claim result.size == steps
-  claim every step in 0..steps {
-    result[step] == cost_of_step(others, step, steps, span / steps)
-  }
+  claim result.size == steps and are_costs(result, others, span)
 
   var costs = List.filled(steps, i128(0))
   for index, other in others {

@@ -2,6 +2,13 @@
 
 part of evenbeats
 
+proof fn step_cost_is_bounded(others: [Pattern], step: Int, stride: Int, laps: Int) {
+  require others.size <= 1 << 56, 0 <= laps < 1 << 63
+  claim 0 <= cost_of_step(others, step, stride, laps) <= 1 << 119
+
+  prove cost_of_step(others, step, stride, laps) <= others.size * laps
+}
+
 proof fn cost_is_bounded(voice: Pattern, length: Int, rotation: Int, others: [Pattern], laps: Int) {
   require 0 <= length <= voice.cells.size, laps >= 0
   decreases length

@@ -16,6 +16,13 @@ spec fn cost_of_step(others: [Pattern], step: Int, stride: Int, laps: Int) -> In
   others.sum(other => meetings(other, step, stride, laps))
 }
 
+// These are the costs of each step, for a voice that has so many.
+spec fn are_costs(costs: [i128], others: [Pattern], span: Int) -> Bool {
+  every step, cost in costs {
+    cost == cost_of_step(others, step, costs.size, span / costs.size)
+  }
+}
+
 // The cost of the hits among the voice's first `length` cells, once they're rotated.
 spec fn cost_of_hits(
   voice: Pattern,
@@ -62,6 +69,17 @@ proof fn meetings_repeat(other: Pattern, step: Int, stride: Int, laps: Int, cycl
     == meetings(other, step, stride, laps)
 
   if laps > 0 { meetings_repeat(other, step, stride, laps - 1, cycles) }
+}
+
+proof fn meets_itself_each_lap(voice: Pattern, step: Int, laps: Int) {
+  require 0 <= step < voice.cells.size, laps >= 0
+  decreases laps
+  claim meetings(voice, step, voice.cells.size, laps) == if voice.cells[step] { laps } else { 0 }
+
+  if laps > 0 {
+    meets_itself_each_lap(voice, step, laps - 1)
+    position_is(step + (laps - 1) * voice.cells.size, voice.cells.size, laps - 1, step)
+  }
 }
 
 // If the laps end with the two voices lined up, it doesn't matter which lap comes first.
@@ -289,6 +307,25 @@ proof fn one_voice_and_the_rest(voices: [Pattern], index: Int, span: Int) {
     prove earlier == earlier[..index] + [voices[index]] + earlier[index + 1..]
     prove clashes_with(last, earlier, span)
       == clashes_with(last, middle, span) + clashes_between(last, voices[index], span)
+  }
+}
+
+proof fn order_keeps_clashes(ordered: [Pattern], voices: [Pattern], span: Int) {
+  require is_permutation(ordered, voices)
+  decreases ordered.size
+  claim clashes_among(ordered, span) == clashes_among(voices, span)
+
+  permutation_size(ordered, voices)
+  if ordered.last() is some(last) {
+    permutation_has_same_items(ordered, voices)
+    index = voices.find_where(voice => identical(voice, last)) else 0
+    earlier = ordered[..ordered.size - 1]
+    rest = voices[..index] + voices[index + 1..]
+    prove identical(voices[index], last)
+    prove is_permutation(earlier, rest)
+    order_keeps_clashes(earlier, rest, span)
+    one_voice_and_the_rest(voices, index, span)
+    permutation_sum(earlier, rest, other => clashes_between(last, other, span))
   }
 }
 

@@ -20,6 +20,14 @@ test "the count is what a walk through the shared cycle finds" (band: Band) {
   expect (shared_cycle(voices), count_clashes(voices)) == model.walk(band.map(cells => cells))
 }
 
+type Crowd = List<model.Cells> where it.size <= 40
+
+test "many voices that share lengths are counted as a walk would, in any order" (crowd: Crowd) {
+  (_, clashes) = model.walk(crowd.map(cells => cells))
+  voices = crowd.map(cells => Pattern(cells))
+  expect (count_clashes(voices), count_clashes(voices.reversed())) == (clashes, clashes)
+}
+
 // The first 15 multiply to about 6e17, and all 16 to more than an Int holds.
 const primes = [2, 3, 5, 7, 11, 13, 17, 19, 23, 29, 31, 37, 41, 43, 47, 53]
 
