@@ -1,7 +1,7 @@
 // Runs the jobs that have to be quick on a day or a week of seconds. test/duty_cycles.sh builds and
 // runs this.
 
-import evenbeats { Pattern, Rhythm, count_clashes, shared_cycle }
+import evenbeats { Pattern, Rhythm, count_clashes, land_voice, place_voice, shared_cycle }
 import random
 
 const day = 86_400
@@ -73,7 +73,25 @@ fn count_drawn_groups() {
   }
 }
 
+// Returns a voice that starts with a run of hits, and rests for the rest of its steps.
+fn run_of_hits(length: Int, steps: Int) -> Pattern {
+  Pattern(List.filled_by(steps, step => step < length))
+}
+
+fn place_around_quiet_hours() {
+  quiet = [run_of_hits(28_800, day), run_of_hits(60, 600)]
+  var cells = List.filled(day, false)
+  for hit in 0..24 { cells[28_860 + 2_501 * hit + min(hit, 16)] = true }
+
+  check_quickly("placing a pump", () => place_voice(24, day, quiet).cells == cells)
+  check_quickly("landing a pump", () => land_voice(24, day, quiet, 28_860).cells == cells)
+
+  others = [Pattern.parse("x..."), run_of_hits(5_000, 10_000)]
+  check_quickly("placing 1,000 in 10,000", () => place_voice(1_000, 10_000, others).hits() == 1_000)
+}
+
 fn main() {
   count_pumps_and_lights()
   count_drawn_groups()
+  place_around_quiet_hours()
 }
