@@ -90,8 +90,44 @@ fn place_around_quiet_hours() {
   check_quickly("placing 1,000 in 10,000", () => place_voice(1_000, 10_000, others).hits() == 1_000)
 }
 
+// Places a voice, and lands one on a step that the first shows to be possible.
+fn place_and_land(hits: Int, steps: Int, others: [Pattern]) {
+  var landing = 0
+  check_quickly("placing {hits} in {steps}", () => {
+    voice = place_voice(hits, steps, others)
+    landing = voice.next_hit(steps / 2) else panic("the voice has hits")
+    is_clear(voice, hits, others)
+  })
+
+  check_quickly("landing {hits} in {steps}", () => {
+    voice = land_voice(hits, steps, others, landing)
+    voice.is_hit(landing) and is_clear(voice, hits, others)
+  })
+}
+
+fn is_clear(voice: Pattern, hits: Int, others: [Pattern]) -> Bool {
+  voice.hits() == hits and others.all(other => count_clashes([voice, other]) == 0)
+}
+
+// Draws a long quiet time, and shorter ones that repeat. They're in round numbers, since those make
+// the most choices tie for the least drift.
+fn place_around_drawn_hours() {
+  var rng = random.new(2)
+  for _ in 0..12 {
+    night = run_of_hits(3_600 * rng.between(2, 16), day).rotated(3_600 * rng.below(24))
+    var others: List<Pattern> = [night]
+    for _ in 0..rng.between(1, 2) {
+      steps = [4, 60, 600, 1_800, 3_600, 7_200][rng.below(6)]
+      others.push(run_of_hits(max(steps / [3, 4, 10, 60][rng.below(4)], 1), steps))
+    }
+
+    place_and_land([12, 24, 25, 36, 48, 60][rng.below(6)], day, others)
+  }
+}
+
 fn main() {
   count_pumps_and_lights()
   count_drawn_groups()
   place_around_quiet_hours()
+  place_around_drawn_hours()
 }
