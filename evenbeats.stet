@@ -18,6 +18,7 @@ part proofs/bounds
 part proofs/clearance
 part proofs/drift
 part proofs/routes
+part proofs/halving
 part proofs/moves
 part proofs/anchors
 part proofs/placing

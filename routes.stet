@@ -70,50 +70,117 @@ fn routes_from(
   spec search = Search { lap, hits: due.size, drift, restart, priority }
 
   proved require are_due(due, lap.size) and 0 <= hit < due.size and 0 <= drift <= 1 << 96
-  proved require are_in_order(onward, lap.size)
+  proved require are_in_order(onward, lap.size) and have_entries(onward, restart)
   claim search.has_routes(result, hit, onward, lap.size)
 
-  latest = Int(min((i128(hit) * lap.size + drift) / due.size, lap.size - 1))
-  prove every step in 0..lap.size {
+  if onward.is_empty() { return [] }
+  last = onward.size - 1
+  latest = Int(min((i128(hit) * lap.size + drift) / due.size, onward[last].step - 1))
+  prove every step in 0..onward[last].step {
     search.allows(hit, step) == (due[hit] <= step <= latest and lap[step] == 0)
   }
 
   var routes = List<Route>()
   for step in due[hit]..latest + 1 {
-    if lap[step] == 0 and best_route(hit, step, onward, restart, priority) is some(route) {
-      prove route.squares <= lap.size * (lap.size - step)
-      routes.push(route)
-    }
+    if lap[step] == 0 { routes.push(route_by(last, hit, step, onward, restart)) }
   }
 
+  spec found = routes
+  improve_routes(edit routes, hit, onward, restart, priority)
+  proof routes_are_complete(search, found, routes, hit, onward)
   routes
 }
 
-// Returns the best route from this hit on this step, or none if the next hit can't come after it.
-fn best_route(hit: Int, step: Int, onward: [Route], restart: Int, priority: Priority) -> Route? {
-  proved require 0 <= step and 0 <= hit and every rest in onward { rest.is_small() }
-  claim (result is none) == every rest in onward { rest.step <= step }
-  claim if result is some(route) {
-    route.step == step and route.is_best_of(onward, onward.size, hit, restart, priority)
+// Replaces each route with the best one from its step. The best route from a later step never goes
+// on by an earlier one. So two that are known leave little to try for the one halfway between them,
+// and each halving of the stride goes through the onward routes just once.
+fn improve_routes(
+  edit routes: List<Route>,
+  hit: Int,
+  onward: [Route],
+  restart: Int,
+  priority: Priority,
+) {
+  proved require can_go_on(routes, onward, restart)
+  claim have_same_steps(routes, old routes)
+  claim every route in routes {
+    route.is_best_of(onward, 0, onward.size, hit, restart, priority)
   }
 
-  var best: Route? = none
-  for next, rest in onward {
-    invariant (best is none) == every done in 0..next { onward[done].step <= step }
-    invariant if best is some(route) {
-      route.step == step and route.is_best_of(onward, next, hit, restart, priority)
+  spec before = routes
+  for level in reverse 0..routes.size.bit_width() {
+    invariant have_same_steps(routes, before)
+    invariant every at, route in routes {
+      if (at + 1) % (1 << level) == 0 {
+        route.is_best_of(onward, 0, onward.size, hit, restart, priority)
+      }
     }
 
-    if rest.step <= step { continue }
-    distance = rest.step - step
-    entry = if step >= restart { Entry { step, hit } } else { rest.entry }
-    route = Route { step, squares: i128(distance) * distance + rest.squares, entry, next }
+    stride = 1 << level
+    var at = stride - 1
+    while at < routes.size {
+      decreases routes.size - at
+      invariant have_same_steps(routes, before)
+      invariant 0 <= at < 1 << 50 and (at + 1) % (2 * stride) == stride
+      invariant every done, route in routes {
+        if (done + 1) % (2 * stride) == 0 or (done < at and (done + 1) % stride == 0) {
+          route.is_best_of(onward, 0, onward.size, hit, restart, priority)
+        }
+      }
+
+      proof strides_interleave(at, stride)
+      first = if at >= stride { routes[at - stride].next } else { 0 }
+      last = if at + stride < routes.size { routes[at + stride].next } else { onward.size - 1 }
+      proof neighbors_bound_the_best(
+        routes, at, stride, first, last, hit, onward, restart, priority,
+      )
+      route = best_route(first, last, hit, routes[at].step, onward, restart, priority)
+      proof best_between_is_best(route, first, last, hit, onward, restart, priority)
+      routes[at] = route
+      at += 2 * stride
+    }
+  }
+}
+
+// Returns the best route from this hit on this step, of those that go on by one of the onward
+// routes from `first` to `last`.
+fn best_route(
+  first: Int,
+  last: Int,
+  hit: Int,
+  step: Int,
+  onward: [Route],
+  restart: Int,
+  priority: Priority,
+) -> Route {
+  proved require 0 <= first <= last < onward.size and 0 <= step < onward[last].step
+  proved require every rest in onward { rest.is_small() }
+  claim result.step == step and result.is_best_of(onward, first, last + 1, hit, restart, priority)
+
+  var best = route_by(last, hit, step, onward, restart)
+  for next in reverse first..last {
+    invariant best.step == step and best.is_best_of(onward, next, last + 1, hit, restart, priority)
+
+    if onward[next].step <= step { continue }
 
     // If nothing else tells two routes apart, the one whose next hit is later wins.
-    if best is not some(rival) or not rival.beats(route, priority) { best = route }
+    route = route_by(next, hit, step, onward, restart)
+    if route.beats(best, priority) { best = route }
   }
 
   best
+}
+
+// Returns the route from this hit on this step that goes on by the onward route at `next`.
+fn route_by(next: Int, hit: Int, step: Int, onward: [Route], restart: Int) -> Route {
+  proved require 0 <= next < onward.size
+    and 0 <= step < onward[next].step
+    and onward[next].is_small()
+
+  rest = onward[next]
+  distance = rest.step - step
+  entry = if step >= restart { Entry { step, hit } } else { rest.entry }
+  Route { step, squares: i128(distance) * distance + rest.squares, entry, next }
 }
 
 // Between equally smooth routes, the voice's first hit should be early, and the rest late. The more

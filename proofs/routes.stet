@@ -84,19 +84,21 @@ spec fn are_in_order(routes: [Route], steps: Int) -> Bool {
   }
 }
 
-// The route goes on by the best of the first `count` onward routes, and the last of any that tie.
+// The route goes on by the best of the onward routes from `first` up to `end`, and the last of any
+// that tie.
 spec fn Route.is_best_of(
   self,
   onward: [Route],
-  count: Int,
+  first: Int,
+  end: Int,
   hit: Int,
   restart: Int,
   priority: Priority,
 ) -> Bool {
-  0 <= @next < count <= onward.size
+  0 <= first <= @next < end <= onward.size
     and onward[@next].step > @step
     and @rank() == onward[@next].rank().preceded(hit, @step, onward[@next].step, restart)
-    and every at in 0..count {
+    and every at in first..end {
       if onward[at].step > @step {
         rival = onward[at].rank().preceded(hit, @step, onward[at].step, restart)
         @rank().beats(rival, priority) or (@rank() == rival and at <= @next)
@@ -117,7 +119,7 @@ spec fn Search.has_routes(self, routes: [Route], hit: Int, onward: [Route], end:
     and (every route in routes {
       route.step < end
         and @allows(hit, route.step)
-        and route.is_best_of(onward, onward.size, hit, @restart, @priority)
+        and route.is_best_of(onward, 0, onward.size, hit, @restart, @priority)
     })
     and every step in 0..end {
       if @allows(hit, step) and (any rest in onward { rest.step > step }) {
@@ -168,6 +170,7 @@ proof fn routes_match_any_tour(search: Search, routes: [List<Route>], tour: [Int
     prove search.allows(hit, tour[hit])
     prove routes[hit][at].is_best_of(
       routes[hit + 1],
+      0,
       routes[hit + 1].size,
       hit,
       search.restart,
@@ -238,7 +241,12 @@ proof fn rival_stays_on_path(
     routes_match_any_tour(search, routes, rival, hit + 1)
     onward = routes[hit + 1]
     prove routes[hit][path[hit]].is_best_of(
-      onward, onward.size, hit, search.restart, search.priority,
+      onward,
+      0,
+      onward.size,
+      hit,
+      search.restart,
+      search.priority,
     )
     prove rival[hit + 1] == tour[hit + 1]
     rival_stays_on_path(search, routes, path, tour, rival, hit + 1)

@@ -106,7 +106,7 @@ fn place_and_land(hits: Int, steps: Int, others: [Pattern]) {
 }
 
 fn is_clear(voice: Pattern, hits: Int, others: [Pattern]) -> Bool {
-  voice.hits() == hits and others.all(other => count_clashes([voice, other]) == 0)
+  voice.hits() == hits and others.all(other => count_clashes([copy voice, other]) == 0)
 }
 
 // Draws a long quiet time, and shorter ones that repeat. They're in round numbers, since those make
