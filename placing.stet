@@ -176,16 +176,18 @@ fn best_choice(hits: Int, free: Pattern, priority: Priority) -> List<Int> {
   for anchor, drift in drifts {
     invariant if best is some(kept) { free.has_candidate(kept, hits, least) }
     invariant every done in 0..anchor {
-      if free.is_searched(done, drifts, hits, least) {
+      if is_searched(done, drifts, waits, hits, least) {
         best is some(kept) and free.has_none_smoother(kept.choice, done, least, priority)
       }
     }
 
     if drift != least { continue }
 
-    // With a step of drift or more, one of a choice's anchors is just before a taken step, or they
-    // could all move on and drift less. So the other anchors have nothing new to find.
-    if least >= hits and waits[anchor + 1] == 0 { continue }
+    // An anchor can move on to the next free step if that's within the drift, and before the next
+    // hit is due. If all of a choice's anchors could, it would drift less. So each choice is found
+    // from an anchor that can't.
+    move = i128(waits[anchor + 1] + 1) * hits
+    if move <= least and move < steps { continue }
 
     candidate = best_from(anchor, free, waits, due, least, priority)
     if best is some(rival) {

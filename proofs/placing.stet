@@ -50,11 +50,23 @@ spec fn is_least_of(drifts: [i128?], least: Int) -> Bool {
   }
 }
 
-spec fn Pattern.is_searched(self, anchor: Int, drifts: [i128?], hits: Int, least: Int) -> Bool {
+spec fn is_searched(anchor: Int, drifts: [i128?], waits: [Int], hits: Int, least: Int) -> Bool {
   0 <= anchor < drifts.size
     and drifts[anchor] is some(amount)
     and amount == least
-    and (least < hits or not @sounds(anchor + 1))
+    and not can_move_on(anchor, waits, hits, least)
+}
+
+// The next free step is within the drift of this anchor, and before the next hit is due.
+spec fn can_move_on(anchor: Int, waits: [Int], hits: Int, drift: Int) -> Bool {
+  0 <= anchor < waits.size - 1 and {
+    distance = waits[anchor + 1] + 1
+    is_short_move(distance, hits, waits.size / 2, drift) and waits.get(anchor + distance) == 0
+  }
+}
+
+spec fn is_short_move(distance: Int, hits: Int, steps: Int, drift: Int) -> Bool {
+  distance > 0 and distance * hits <= drift and distance * hits < steps
 }
 
 spec fn Pattern.has_none_below(self, least: Int, hits: Int) -> Bool {
@@ -95,9 +107,13 @@ proof fn some_anchor_has_a_drift(free: Pattern, drifts: [i128?], waits: [Int], h
   anchor_drifts_no_more(free, drifts, waits, choice, earliest_hit(choice, hits, free.cells.size))
 }
 
-// Moves each of a tour's anchors one step later.
-spec fn nudged(tour: [Int], steps: Int) -> [Int] {
-  range_list(0, tour.size).map(hit => tour[hit] + Int(offset(tour, hit, steps) == 0))
+// Moves each of a tour's anchors later by its own distance.
+spec fn nudged(tour: [Int], distances: [Int], steps: Int) -> [Int] {
+  require distances.size == tour.size
+
+  range_list(0, tour.size).map(hit => {
+    tour[hit] + if offset(tour, hit, steps) == 0 { distances[hit] } else { 0 }
+  })
 }
 
 proof fn hits_have_room(tour: [Int], hit: Int, steps: Int) {
@@ -108,62 +124,67 @@ proof fn hits_have_room(tour: [Int], hit: Int, steps: Int) {
   if hit + 1 < tour.size { hits_have_room(tour, hit + 1, steps) }
 }
 
-proof fn nudging_drifts_less(tour: [Int], lap: [Int], drift: Int) {
+proof fn nudging_drifts_less(tour: [Int], distances: [Int], lap: [Int], drift: Int) {
   spec steps = lap.size
+  spec hits = tour.size
 
-  require is_tour_within(tour, lap, tour.size, drift), drift_of(tour, steps) >= tour.size
+  require is_tour_within(tour, lap, hits, drift), distances.size == hits
+  require every hit, distance in distances {
+    if offset(tour, hit, steps) == 0 { is_short_move(distance, hits, steps, drift) }
+  }
 
-  claim is_rising(nudged(tour, steps), steps) and drift_of(nudged(tour, steps), steps) < drift
+  spec after = nudged(tour, distances, steps)
+  claim is_rising(after, steps) and drift_of(after, steps) < drift
 
-  hits = tour.size
-  latest = latest_hit(tour, hits, steps)
-  hits_have_room(tour, latest, steps)
-
-  // A hit is late, so there's a rest, and hits that are on time can't be side by side.
-  prove hits < steps
+  // An anchor stops short of the next hit's exact time, and no hit is early.
   prove every hit in 0..hits {
     if offset(tour, hit, steps) == 0 {
-      tour[hit] + 1 < steps and every later in hit + 1..hits { tour[hit] + 1 < tour[later] }
+      after[hit] < steps and every later in hit + 1..hits { after[hit] < tour[later] }
     }
   }
 
-  prove every hit in 0..hits { 0 < offset(nudged(tour, steps), hit, steps) <= drift }
+  prove every hit in 0..hits { 0 < offset(after, hit, steps) <= drift }
 }
 
-// If each anchor of a choice had a free step after it, a choice that drifts less would exist.
+// If each anchor of a choice could move on, a choice that drifts less would exist.
 proof fn some_anchor_is_stuck(free: Pattern, waits: [Int], choice: [Int], least: Int) {
   spec steps = free.cells.size
+  spec hits = choice.size
 
-  require free.offers(choice, choice.size), free.has_none_below(least, choice.size)
-  require free.has_waits(waits)
-  require drift_of(choice, steps) == least, least >= choice.size
+  require free.offers(choice, hits), free.has_none_below(least, hits)
+  require free.has_waits(waits), drift_of(choice, steps) == least
 
   claim any hit, step in choice {
-    is_anchored(choice, hit, steps, least) and not free.sounds(step + 1)
+    is_anchored(choice, hit, steps, least) and not can_move_on(step, waits, hits, least)
   }
 
   if every hit, step in choice {
-    if is_anchored(choice, hit, steps, least) { free.sounds(step + 1) }
+    if is_anchored(choice, hit, steps, least) { can_move_on(step, waits, hits, least) }
   } {
-    hits = choice.size
     first = earliest_hit(choice, hits, steps)
     anchor = choice[first]
     lap = waits[anchor..anchor + steps]
     tour = seen_from(choice, first, steps)
     choice_is_a_tour(free, lap, choice, first, least)
-    moving_keeps_shape(choice, steps - anchor, steps)
-    nudging_drifts_less(tour, lap, least)
-    prove every hit, step in nudged(tour, steps) { free.sounds(anchor + step) } by {
+    distances = range_list(0, hits).map(hit => waits[choice[source(hit, first, hits)] + 1] + 1)
+    prove every hit, distance in distances {
+      if offset(tour, hit, steps) == 0 {
+        is_short_move(distance, hits, steps, least) and free.sounds(anchor + tour[hit] + distance)
+      }
+    } by {
       was = source(hit, first, hits)
       moving_shifts_offsets(tour, choice, first, steps - anchor, steps, hit)
       moving_shifts_offsets(tour, choice, first, steps - anchor, steps, 0)
-      position_repeats(choice[was] + 1, 1, steps)
-      prove if offset(tour, hit, steps) == 0 { is_anchored(choice, was, steps, least) }
+      position_repeats(choice[was] + distance, 1, steps)
+      prove is_anchored(choice, was, steps, least)
+      prove can_move_on(choice[was], waits, hits, least)
     }
 
-    moved_steps_are_free(free, anchor, nudged(tour, steps))
-    moving_keeps_shape(nudged(tour, steps), anchor, steps)
-    none_is_below(free, moved(nudged(tour, steps), anchor, steps), least)
+    after = nudged(tour, distances, steps)
+    nudging_drifts_less(tour, distances, lap, least)
+    moved_steps_are_free(free, anchor, after)
+    moving_keeps_shape(after, anchor, steps)
+    none_is_below(free, moved(after, anchor, steps), least)
   }
 }
 
@@ -188,11 +209,11 @@ proof fn some_anchor_is_searched(
   require drift_of(choice, steps) <= least
 
   claim any hit, step in choice {
-    is_anchored(choice, hit, steps, least) and free.is_searched(step, drifts, choice.size, least)
+    is_anchored(choice, hit, steps, least) and is_searched(step, drifts, waits, choice.size, least)
   }
 
   none_is_below(free, choice, least)
-  if least >= choice.size { some_anchor_is_stuck(free, waits, choice, least) }
+  some_anchor_is_stuck(free, waits, choice, least)
   prove every hit, step in choice {
     if is_anchored(choice, hit, steps, least) { drifts[step] is some(amount) and amount == least }
   } by {
@@ -203,7 +224,7 @@ proof fn some_anchor_is_searched(
 proof fn least_is_least(free: Pattern, drifts: [i128?], waits: [Int], hits: Int, least: Int) {
   require free.has_drifts(drifts, waits, hits), is_least_of(drifts, least)
   claim free.has_none_below(least, hits)
-  claim any anchor in 0..drifts.size { free.is_searched(anchor, drifts, hits, least) }
+  claim any anchor in 0..drifts.size { is_searched(anchor, drifts, waits, hits, least) }
 
   steps = free.cells.size
   prove every choice: [Int] {
@@ -216,7 +237,7 @@ proof fn least_is_least(free: Pattern, drifts: [i128?], waits: [Int], hits: Int,
   lap = waits[start..start + steps]
   prove every tour: [Int] {
     if is_tour_within(tour, lap, hits, least) {
-      any anchor in 0..drifts.size { free.is_searched(anchor, drifts, hits, least) }
+      any anchor in 0..drifts.size { is_searched(anchor, drifts, waits, hits, least) }
     }
   } by {
     tour_is_a_choice(free, lap, start, tour, least)
@@ -271,7 +292,7 @@ proof fn searched_anchors_are_enough(
   require free.has_drifts(drifts, waits, best.size)
   require is_least_of(drifts, least), free.has_none_below(least, best.size)
   require every anchor in 0..steps {
-    if free.is_searched(anchor, drifts, best.size, least) {
+    if is_searched(anchor, drifts, waits, best.size, least) {
       free.has_none_smoother(best, anchor, least, priority)
     }
   }
