@@ -5,6 +5,7 @@ import evenbeats { Pattern, Rhythm, count_clashes, land_voice, place_voice, shar
 import random
 
 const day = 86_400
+const week = 7 * day
 
 fn check_quickly<E>(what: Str, is_right: fn() -> Bool fails E) fails E {
   start = Clock.monotonic()
@@ -125,9 +126,22 @@ fn place_around_drawn_hours() {
   }
 }
 
+fn place_a_tenth_of_a_week() {
+  tenth = Rhythm(60_480, week).pattern()
+  check_quickly("placing around nothing", () => place_voice(60_480, week, []) == tenth)
+
+  bar = [Pattern.parse("xxx.......")]
+  check_quickly("placing around a bar", () => place_voice(60_480, week, bar) == tenth.rotated(3))
+  check_quickly("landing around a bar", () => land_voice(60_480, week, bar, -3) == tenth.rotated(7))
+
+  half = Rhythm(43_199, day, 777).pattern()
+  check_quickly("landing around nothing", () => land_voice(43_199, day, [], 777) == half)
+}
+
 fn main() {
   count_pumps_and_lights()
   count_drawn_groups()
   place_around_quiet_hours()
   place_around_drawn_hours()
+  place_a_tenth_of_a_week()
 }
