@@ -1,7 +1,9 @@
 // Runs the jobs that have to be quick on a day or a week of seconds. test/duty_cycles.sh builds and
 // runs this.
 
-import evenbeats { Pattern, Rhythm, count_clashes, land_voice, place_voice, shared_cycle }
+import evenbeats {
+  CannotLand, Pattern, Rhythm, count_clashes, land_voice, place_voice, shared_cycle,
+}
 import random
 
 const day = 86_400
@@ -138,10 +140,35 @@ fn place_a_tenth_of_a_week() {
   check_quickly("landing around nothing", () => land_voice(43_199, day, [], 777) == half)
 }
 
+// Draws a basic rhythm, and other voices that take from a few to all of its rests. So anything from
+// nearly every rotation to just that one fits.
+fn place_drawn_rhythms() {
+  var rng = random.new(3)
+  for round in 0..12 {
+    steps = if round % 2 == 0 { week } else { rng.between(day, week) }
+    hits = [steps - 1, steps / 2, steps / 50, rng.between(1, steps)][round % 4]
+    rests = Rhythm(hits, steps, rng.below(steps)).pattern().gaps()
+    taken = [1, rng.between(1, min(20, rests.hits())), rests.hits()][round % 3]
+    others = List.filled_by(3, _ => rests.accents(taken, rng.below(steps)))
+    place_and_land(hits, steps, others)
+
+    // This may be refused, but either answer has to be quick.
+    landing = rng.below(steps)
+    check_quickly("landing {hits} in {steps} anywhere", () => {
+      voice = land_voice(hits, steps, others, landing) catch CannotLand(_) {
+        return rests.is_hit(landing)
+      }
+
+      voice.is_hit(landing) and voice.recognize() is :even(_)
+    })
+  }
+}
+
 fn main() {
   count_pumps_and_lights()
   count_drawn_groups()
   place_around_quiet_hours()
   place_around_drawn_hours()
   place_a_tenth_of_a_week()
+  place_drawn_rhythms()
 }
