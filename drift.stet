@@ -7,12 +7,14 @@
 
 part of evenbeats
 
-// Returns the steps of the unrotated basic rhythm, which are the earliest that aren't early.
-fn due_steps(hits: Int, steps: Int) -> List<Int> {
-  proved require 0 < hits <= steps <= 1 << 48
-  claim result.size == hits and are_due(result, steps)
+// Returns the earliest steps whose offsets are at least `delay`. With no delay, that's the
+// unrotated basic rhythm.
+fn due_steps(hits: Int, steps: Int, delay: Int = 0) -> List<Int> {
+  proved require 0 < hits <= steps <= 1 << 48 and -hits < delay <= steps - hits
+  claim result.size == hits and is_delayed(result, delay, steps)
+  claim if delay == 0 { are_due(result, steps) }
 
-  List.filled_by(hits, hit => Int((i128(hit) * steps + hits - 1) / hits))
+  List.filled_by(hits, hit => Int((i128(hit) * steps + delay + hits - 1) / hits))
 }
 
 // For each step of two cycles, returns how long it is until a free step, or else until their end.

@@ -6,7 +6,7 @@
 pub module
 
 part rhythm, pattern, accents, interlock, clashes, rotations, recognition
-part placing, landing, clearance, drift, routes
+part placing, landing, clearance, basic, drift, routes
 part proofs/cycles
 part proofs/rhythm
 part proofs/pattern
@@ -23,6 +23,7 @@ part proofs/moves
 part proofs/anchors
 part proofs/placing
 part proofs/basic
+part proofs/delays
 part proofs/landing
 
 // Why a request was refused.

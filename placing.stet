@@ -162,6 +162,8 @@ fn best_choice(hits: Int, free: Pattern, priority: Priority) -> List<Int> {
     if free.offers(rival, hits) { not outranks(rival, result, free.cells.size, priority) }
   }
 
+  if basic_choice(hits, free) is some(choice) { return choice }
+
   steps = free.steps()
   due = due_steps(hits, steps)
   waits = waits_for(free)

@@ -23,10 +23,6 @@ fn smoothest(lap: [Int], due: [Int], drift: i128, restart: Int, priority: Priori
   claim is_smoothest(result, lap, due.size, drift, restart, priority)
 
   hits = due.size
-
-  // With less than a step of drift, each hit can only be where the basic rhythm has it.
-  if drift < hits { return copy due }
-
   var routes = List.filled(hits + 1, List<Route>())
   routes[hits] = [
     Route { step: lap.size, squares: 0, entry: Entry { step: lap.size, hit: hits }, next: 0 },

@@ -179,3 +179,24 @@ test "a few free steps of a long cycle are chosen as trying every choice would" 
     expect place_voice(hits, steps, [Pattern(free).gaps()]).cells == model.placed(free, hits)
   }
 }
+
+test "of the basic rhythms that fit a long cycle, the best by the rules for ties is placed" (
+  taken: List<u8>,
+  length: u8,
+  share: u8,
+) {
+  steps = Int(length) + 1
+  hits = share % steps + 1
+  var free = List.filled(steps, true)
+  for step in taken.first_items(4) { free[step % steps] = false }
+
+  rotations = List.filled_by(steps, rotation => {
+    List.filled_by(hits, hit => (rotation + (hit * steps).ceil_div(hits)) % steps).sorted()
+  })
+
+  fitting = rotations.filter(choice => choice.all(step => free[step]))
+  if fitting.min_by(choice => model.rank(choice, steps)) is some(best) {
+    expect place_voice(hits, steps, [Pattern(free).gaps()]).cells
+      == List.filled_by(steps, step => best.has(step))
+  }
+}
