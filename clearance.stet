@@ -11,6 +11,11 @@ fn free_steps(steps: Int, others: [Pattern], clearance: Int) -> Pattern {
     result.cells[step] == is_free(step, steps, others, clearance)
   }
 
+  // A request is checked against this, so it's never longer than the others' shared cycle.
+  claim every span: Int {
+    if line_up_after(others, span) { result.cells.size <= span }
+  }
+
   var cells = List.filled(steps, true)
   for other in others {
     // As it repeats, a step meets each of the other's that's a multiple of `common` away.

@@ -5,6 +5,8 @@ import evenbeats {
   place_voices,
 }
 
+import ./model { Band }
+
 const huge = 1_000_000_000_000_000
 
 test "hits that don't fit the longest voice are refused, with its room" {
@@ -43,4 +45,39 @@ test "a huge voice can't land with no hits or on a taken step, and its hits are 
     hits: -1,
     room: 750_000_000_000_000,
   })
+}
+
+type Laps = Int where 1 <= it <= Int.max_value() / 60
+type Bar = Int where 1 <= it <= 60
+
+// A band lines up within 60 steps, so its free steps repeat within that many too.
+test "a voice of any length is refused as one repeat of its free steps says" (
+  band: Band,
+  bar: Bar,
+  laps: Laps,
+  is_spaced: Bool,
+  any_hits: Int,
+  landing: Int,
+) {
+  others = band.map(cells => Pattern(cells))
+  clearance = Int(is_spaced)
+  for steps in [bar * laps, bar * (Int.max_value() / 60 - laps + 1)] {
+    free = model.free_cells(steps.gcd(60), band.map(cells => cells), clearance)
+    room = free.count(cell => cell) * (steps / free.size)
+    for hits in [-1, 0, 1, room, room + 1, any_hits] {
+      requests = [Request { hits, steps, landing }]
+      if hits < 0 or hits > room {
+        refusal = Overfill { hits, room }
+        expect place_voice(hits, steps, others, clearance) fails :does_not_fit(refusal)
+        expect place_voices([Counts { hits, steps }], others, clearance) fails :does_not_fit(
+          refusal
+        )
+        expect land_voice(hits, steps, others, landing, clearance) fails :does_not_fit(refusal)
+        expect land_voices(requests, others, clearance) fails :does_not_fit(refusal)
+      } else if hits == 0 or not free[landing.floor_mod(free.size)] {
+        expect land_voice(hits, steps, others, landing, clearance) fails CannotLand { landing }
+        expect land_voices(requests, others, clearance) fails CannotLand { landing }
+      }
+    }
+  }
 }

@@ -164,6 +164,22 @@ fn place_drawn_rhythms() {
   }
 }
 
+// The others line up after nearly a million steps, though most of them are short.
+fn refuse_a_huge_voice() {
+  others = staggered(5_000, 1, 999) + staggered(5_000, 1, 1_000) + staggered(1, 1, 999_000)
+  steps = 999_000 * 1_000_000_000_000
+
+  // Starting a minute apart, they take every third step and every twentieth.
+  room = steps / 60 * 38
+  check_quickly("refusing a huge voice", () => {
+    _ = place_voice(room + 1, steps, others) catch :does_not_fit(asked) {
+      return asked.room == room
+    }
+
+    false
+  })
+}
+
 fn main() {
   count_pumps_and_lights()
   count_drawn_groups()
@@ -171,4 +187,5 @@ fn main() {
   place_around_drawn_hours()
   place_a_tenth_of_a_week()
   place_drawn_rhythms()
+  refuse_a_huge_voice()
 }
