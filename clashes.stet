@@ -7,7 +7,7 @@ pub fn shared_cycle(voices: [Pattern]) -> Int fails Problem {
   claim if succeeds { line_up_after(voices, result) }
   claim succeeds or fails :cycle_too_long
   claim every span: Int {
-    if line_up_after(voices, span) { succeeds and result <= span }
+    if line_up_after(voices, span) { succeeds and result <= span and span % result == 0 }
   }
 
   claim never panics

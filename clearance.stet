@@ -2,13 +2,13 @@
 
 part of evenbeats
 
-// Returns a pattern of this many steps, with a hit on each one that's free. The time depends on the
-// voices' own lengths, and not on their shared cycle or the clearance.
+// Returns a pattern with a hit on each free step of a voice that has this many. It's only as long
+// as they take to repeat, so neither its time nor its memory depends on how long the voice is.
 fn free_steps(steps: Int, others: [Pattern], clearance: Int) -> Pattern {
   proved require steps > 0 and clearance >= 0
-  claim result.cells.size == steps
-  claim every step in 0..steps {
-    result.cells[step] == is_free(step, steps, others, clearance)
+  claim steps % result.cells.size == 0
+  claim every step: Int {
+    result.sounds(step) == is_free(step, steps, others, clearance)
   }
 
   // A request is checked against this, so it's never longer than the others' shared cycle.
@@ -16,22 +16,80 @@ fn free_steps(steps: Int, others: [Pattern], clearance: Int) -> Pattern {
     if line_up_after(others, span) { result.cells.size <= span }
   }
 
-  var cells = List.filled(steps, true)
-  for other in others {
+  taken = taken_steps(steps, others, clearance)
+  period = shared_cycle(taken) catch _ { never }  // They line up after `steps`, if not before.
+  free = Pattern { cells: List.filled_by(period, step => not taken.any(each => each.is_hit(step))) }
+  prove every step: Int { free.sounds(step) == is_clear_of(taken, step) } by {
+    clear_steps_repeat(taken, step, period)
+  }
+
+  free
+}
+
+// Returns patterns that between them have a hit on each step that isn't free. No two are equally
+// long, so there are few of them, however many other voices there are.
+fn taken_steps(steps: Int, others: [Pattern], clearance: Int) -> List<Pattern> {
+  proved require steps > 0 and clearance >= 0
+  claim line_up_after(result, steps)
+  claim every span: Int {
+    if line_up_after(others, span) { line_up_after(result, span) }
+  }
+
+  claim every step: Int {
+    is_clear_of(result, step) == is_free(step, steps, others, clearance)
+  }
+
+  var all = List<Pattern>()
+  for index, other in others {
+    invariant line_up_after(all, steps) and every span: Int {
+      if line_up_after(others, span) { line_up_after(all, span) }
+    }
+
+    invariant every step: Int {
+      is_clear_of(all, step) == is_free(step, steps, others[..index], clearance)
+    }
+
     // As it repeats, a step meets each of the other's that's a multiple of `common` away.
     common = steps.gcd(other.steps())
     wide = other.widened(clearance)
     taken = wide.folded(common)
-    prove every step in 0..steps {
+    prove every step: Int {
       taken.sounds(step) == not misses(other, step, steps, clearance)
     } by {
       folding_finds_meetings(other, wide, taken, step, steps, clearance)
     }
 
-    cells = List.filled_by(steps, step => cells[step] and not taken.is_hit(step))
+    merge_in(edit all, taken)
   }
 
-  Pattern { cells }
+  all
+}
+
+// Merges the pattern with the one in the list that's as long, or else adds it to the list.
+fn merge_in(edit patterns: List<Pattern>, take pattern: Pattern) {
+  claim every step: Int {
+    is_clear_of(patterns, step) == (is_clear_of(old patterns, step) and not pattern.sounds(step))
+  }
+
+  claim every span: Int {
+    if line_up_after(old patterns, span) and span % pattern.cells.size == 0 {
+      line_up_after(patterns, span)
+    }
+  }
+
+  if patterns.find_where(each => each.steps() == pattern.steps()) is some(at) {
+    patterns[at] = patterns[at].merged(pattern) catch _ { never }
+  } else {
+    patterns.push(pattern)
+  }
+}
+
+// Writes out the cycle again and again, for this many steps.
+fn Pattern.repeated_to(self, steps: Int) -> Pattern {
+  proved require steps > 0
+  claim result.cells.size == steps and every step, cell in result.cells { cell == @sounds(step) }
+
+  Pattern { cells: List.filled_by(steps, step => @is_hit(step)) }
 }
 
 // Spreads each hit over the `clearance` steps before it and after it.

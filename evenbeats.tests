@@ -2,20 +2,24 @@
 
 import ./tests/model { Band, cells_of, free_cells }
 
+fn free_cycle(steps: Int, others: [Pattern], clearance: Int) -> Pattern {
+  free_steps(steps, others, clearance).repeated_to(steps)
+}
+
 test "a step is free only if it misses the others on every repeat" {
-  expect "{free_steps(12, [Pattern.parse("x...............")], 0)}" == ".xxx.xxx.xxx"
-  expect "{free_steps(5, [Pattern.parse("x...")], 0)}" == "....."
-  expect "{free_steps(3, [], 0)}" == "xxx"
+  expect "{free_cycle(12, [Pattern.parse("x...............")], 0)}" == ".xxx.xxx.xxx"
+  expect "{free_cycle(5, [Pattern.parse("x...")], 0)}" == "....."
+  expect "{free_cycle(3, [], 0)}" == "xxx"
 }
 
 test "the clearance reaches both ways, and across the end of a cycle" {
-  expect "{free_steps(16, [Pattern.parse("x.......")], 2)}" == "...xxx.....xxx.."
-  expect "{free_steps(8, [Pattern.parse(".......x")], 1)}" == ".xxxxx.."
+  expect "{free_cycle(16, [Pattern.parse("x.......")], 2)}" == "...xxx.....xxx.."
+  expect "{free_cycle(8, [Pattern.parse(".......x")], 1)}" == ".xxxxx.."
 }
 
 test "a huge clearance leaves no step free, unless the others are silent" {
-  expect "{free_steps(8, [Pattern.parse("x.......")], Int.max_value())}" == "........"
-  expect "{free_steps(8, [Pattern.parse("....")], Int.max_value())}" == "xxxxxxxx"
+  expect "{free_cycle(8, [Pattern.parse("x.......")], Int.max_value())}" == "........"
+  expect "{free_cycle(8, [Pattern.parse("....")], Int.max_value())}" == "xxxxxxxx"
 }
 
 test "the free steps around each short voice are those that a walk finds" {
@@ -24,7 +28,7 @@ test "the free steps around each short voice are those that a walk finds" {
       other = cells_of(bits, length)
       for steps in 1..=12 {
         for clearance in [0, 1, 2, 3, 9] {
-          expect free_steps(steps, [Pattern(other)], clearance).cells
+          expect free_cycle(steps, [Pattern(other)], clearance).cells
             == free_cells(steps, [other], clearance)
         }
       }
@@ -35,7 +39,7 @@ test "the free steps around each short voice are those that a walk finds" {
 test "the free steps around several voices are those that a walk finds" (band: Band) {
   others = band.map(cells => cells)
   for clearance in 0..=2 {
-    expect free_steps(60, others.map(cells => Pattern(cells)), clearance).cells
+    expect free_cycle(60, others.map(cells => Pattern(cells)), clearance).cells
       == free_cells(60, others, clearance)
   }
 }

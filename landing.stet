@@ -73,10 +73,12 @@ pub fn land_voice(
   claim terminates
   claim never panics
 
-  free = checked_free_steps(hits, steps, others, clearance)
-  if hits == 0 or not free.is_hit(landing) { fail CannotLand { landing } }
-
+  one_repeat = checked_free_steps(hits, steps, others, clearance)
   start = landing.floor_mod(steps)
+  if hits == 0 or not one_repeat.is_hit(start) { fail CannotLand { landing } }
+
+  free = one_repeat.repeated_to(steps)
+  proof room_is_counted(free, steps, others, clearance)
   choice = best_choice_from(start, hits, free)
   if not choice.has(start) { fail CannotLand { landing } }
 

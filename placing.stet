@@ -43,7 +43,8 @@ pub fn place_voice(hits: Int, steps: Int, others: [Pattern], clearance: Int = 0)
   claim terminates
   claim never panics
 
-  free = checked_free_steps(hits, steps, others, clearance)
+  free = checked_free_steps(hits, steps, others, clearance).repeated_to(steps)
+  proof room_is_counted(free, steps, others, clearance)
   choice = if hits == 0 { List<Int>() } else { best_choice(hits, free, :squares) }
   voice = pattern_of(choice, steps)
   prove every other in others { voice.stays_clear_of(other, clearance) } by {
@@ -61,14 +62,15 @@ pub fn place_voice(hits: Int, steps: Int, others: [Pattern], clearance: Int = 0)
   voice
 }
 
-// Returns a voice's free steps, or refuses its clearance, its steps or its hits, in that order.
+// Returns one repeat of a voice's free steps, or refuses its clearance, its steps or its hits, in
+// that order. The voice may be too long to write out, so every refusal that can should come first.
 fn checked_free_steps(hits: Int, steps: Int, others: [Pattern], clearance: Int) -> Pattern
     fails Problem {
   if clearance < 0 { fail :negative_clearance }
   if steps < 1 { fail :no_steps }
   free = free_steps(steps, others, clearance)
   proof room_is_counted(free, steps, others, clearance)
-  check_fit(hits, free.hits())
+  check_fit(hits, steps / free.steps() * free.hits())
   free
 }
 

@@ -13,6 +13,22 @@ spec fn Pattern.is_folding_of(self, other: Pattern) -> Bool {
   }
 }
 
+spec fn is_clear_of(patterns: [Pattern], step: Int) -> Bool {
+  every pattern in patterns { not pattern.sounds(step) }
+}
+
+proof fn clear_steps_repeat(patterns: [Pattern], step: Int, period: Int) {
+  require line_up_after(patterns, period)
+  claim is_clear_of(patterns, step.floor_mod(period)) == is_clear_of(patterns, step)
+
+  prove every pattern in patterns {
+    pattern.sounds(step.floor_mod(period)) == pattern.sounds(step)
+  } by {
+    steps = pattern.cells.size
+    position_repeats(step.floor_mod(period), step.floor_div(period) * (period / steps), steps)
+  }
+}
+
 proof fn one_cycle_is_far_enough(pattern: Pattern, step: Int, clearance: Int) {
   require 0 <= step < pattern.cells.size
   claim pattern.comes_near(step, clearance)
@@ -96,17 +112,26 @@ proof fn folding_finds_meetings(
   }
 }
 
-proof fn room_is_counted(free: Pattern, end: Int, others: [Pattern], clearance: Int) {
-  spec steps = free.cells.size
+proof fn cycles_have_the_hits(pattern: Pattern, cycles: Int) {
+  require cycles >= 0
+  decreases cycles
+  claim pattern.hits_in(0, cycles * pattern.cells.size) == cycles * pattern.hits()
 
-  require every step, cell in free.cells { cell == is_free(step, steps, others, clearance) }
-  require 0 <= end <= steps
-  decreases end
+  if cycles > 0 {
+    steps = pattern.cells.size
+    cycles_have_the_hits(pattern, cycles - 1)
+    stretches_join(pattern, 0, (cycles - 1) * steps, steps)
+    any_cycle_has_the_hits(pattern, (cycles - 1) * steps)
+  }
+}
 
-  claim free.cells[..end].count(cell => cell)
-    == range_list(0, end).count(step => is_free(step, steps, others, clearance))
+proof fn room_is_counted(free: Pattern, steps: Int, others: [Pattern], clearance: Int) {
+  require steps > 0, steps % free.cells.size == 0
+  require every step in 0..steps { free.sounds(step) == is_free(step, steps, others, clearance) }
+  claim room_for(steps, others, clearance) == steps / free.cells.size * free.hits()
 
-  if end > 0 { room_is_counted(free, end - 1, others, clearance) }
+  cycles_have_the_hits(free, steps / free.cells.size)
+  prove free.hits_in(0, steps) == room_for(steps, others, clearance)
 }
 
 proof fn free_hits_stay_clear(voice: Pattern, other: Pattern, clearance: Int) {
