@@ -141,7 +141,7 @@ fn step_costs(steps: Size, others: [Pattern], span: Int) -> List<i128> {
 // Counts how many of the steps `first`, `first + stride` and so on are hits, for `laps` of them.
 fn count_meetings(other: Pattern, first: Int, stride: Int, laps: Int) -> Int {
   require laps >= 0
-  proved require 0 <= first < stride and stride * laps <= Int.max_value()
+  proved require 0 <= first < stride and stride * laps < 1 << 63
   claim result == meetings(other, first, stride, laps)
 
   var count = 0

@@ -101,7 +101,7 @@ pub fn land_voice(
 // Searches the cycle from step `start`, so that of the choices that drift least, any that have a
 // hit there come first.
 fn best_choice_from(start: Int, hits: Int, free: Pattern) -> List<Int> {
-  proved require 0 < hits <= free.hits() and 0 <= start < free.cells.size
+  proved require 0 < hits <= free.hit_count() and 0 <= start < free.cells.size
   claim free.offers(result, hits)
   claim every rival: [Int] {
     if free.offers(rival, hits) { lands_as_well(result, rival, start, free.cells.size) }

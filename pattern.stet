@@ -139,6 +139,10 @@ pub spec fn Pattern.is_rotation_of(self, original: Pattern, rotation: Int) -> Bo
     and every at in 0..@cells.size { @cells[at] == original.sounds(at - rotation) }
 }
 
+// What `hits` answers. A `proved require` should reach only spec functions such as this one. If it
+// reaches a function that the code calls too, a caller under `must not panic` isn't released.
+spec fn Pattern.hit_count(self) -> Int { @cells.count(cell => cell) }
+
 // What `is_hit` answers, for a step of any size.
 pub spec fn Pattern.sounds(self, step: Int) -> Bool { @cells[step.floor_mod(@cells.size)] }
 

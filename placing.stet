@@ -158,7 +158,7 @@ type Priority = squares | first_hit
 
 // Returns the steps that the hits go on, in order.
 fn best_choice(hits: Int, free: Pattern, priority: Priority) -> List<Int> {
-  proved require 0 < hits <= free.hits()
+  proved require 0 < hits <= free.hit_count()
   claim free.offers(result, hits)
   claim every rival: [Int] {
     if free.offers(rival, hits) { not outranks(rival, result, free.cells.size, priority) }
@@ -270,7 +270,7 @@ fn sum_of_squares(choice: [Int], steps: Int) -> i128 {
 
 // Returns a pattern with hits on just these steps.
 fn pattern_of(choice: [Int], steps: Int) -> Pattern {
-  proved require steps > 0 and (choice.is_empty() or is_rising(choice, steps))
+  proved require steps > 0 and (choice.size == 0 or is_rising(choice, steps))
   claim result.steps() == steps and result.hits() == choice.size and result.hit_steps() == choice
   claim every step, cell in result.cells { cell == choice.has(step) }
 

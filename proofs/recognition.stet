@@ -4,7 +4,7 @@ part of evenbeats
 
 spec fn Pattern.lead(self, step: Int) -> Int {
   length = step.floor_mod(@cells.size) + 1
-  @hits_in(0, length) * @cells.size - length * @hits()
+  @hits_in(0, length) * @cells.size - length * @hit_count()
 }
 
 spec fn Pattern.has_leads(self, leads: [i128]) -> Bool {
