@@ -58,9 +58,18 @@ pub fn count_clashes(voices: [Pattern]) -> Int fails Problem {
   var total = 0, costs = List<i128>()
   for index, voice in ordered {
     invariant total == clashes_among(ordered[..index], span)
-    invariant are_costs(costs, ordered[..index], span)
+    invariant index == 0
+      or (costs.size == ordered[index - 1].cells.size
+        and are_costs(costs, ordered[..index - 1], span))
 
-    added = join_in(voice, ordered[..index], span, edit costs)
+    earlier = ordered[..index]
+    if index > 0 and costs.size == voice.steps() {
+      add_costs(edit costs, earlier[index - 1], earlier[..index - 1], span)
+    } else {
+      costs = step_costs(voice.steps(), earlier, span)
+    }
+
+    added = count_clashes_with(voice, earlier, costs, span)
     proof clashes_only_grow(ordered, index + 1, span)
     if added > Int.max_value() - total { fail :too_many_clashes }
     total += Int(added)
@@ -69,43 +78,41 @@ pub fn count_clashes(voices: [Pattern]) -> Int fails Problem {
   total
 }
 
-// Returns the voice's clashes with the earlier ones, and adds its hits to their costs. Those are
-// only worked out again if they're for another length.
-fn join_in(voice: Pattern, earlier: [Pattern], span: Int, edit costs: List<i128>) -> i128 {
-  proved require line_up_after(earlier, span) and span % voice.cells.size == 0
-  proved require are_costs(costs, earlier, span)
-  claim result == clashes_with(voice, earlier, span)
-  claim are_costs(costs, earlier + [voice], span)
-
-  steps = voice.steps()
-  laps = span / steps
-  if costs.size != steps { costs = step_costs(steps, earlier, span) }
+fn count_clashes_with(voice: Pattern, others: [Pattern], costs: [i128], span: Int) -> i128 {
+  proved require line_up_after(others, span) and span % voice.cells.size == 0
+  proved require costs.size == voice.cells.size and are_costs(costs, others, span)
+  claim result == clashes_with(voice, others, span)
 
   var total = i128(0)
   for step, is_hit in voice.cells {
-    invariant total == cost_of_hits(voice, step, 0, earlier, laps)
+    invariant total == cost_of_hits(voice, step, 0, others, span / voice.cells.size)
+
+    proof cost_fits(voice, step + 1, 0, others, span)
+    if is_hit { total += costs[step] }
+  }
+
+  proof costs_add_up(voice, 0, voice, others, span)
+  total
+}
+
+// Brings the others' costs up to date for one more voice, which has a step for each cost.
+fn add_costs(edit costs: List<i128>, voice: Pattern, others: [Pattern], span: Int) {
+  proved require span > 0 and costs.size == voice.cells.size and are_costs(costs, others, span)
+  claim costs.size == voice.cells.size and are_costs(costs, others + [voice], span)
+
+  steps = voice.steps()
+  laps = span / steps
+  for step, is_hit in voice.cells {
     invariant costs.size == steps and every at, cost in costs {
       cost
-        == cost_of_step(earlier, at, steps, laps)
-          + if at < step and voice.cells[at] { laps } else { 0 }
+        == cost_of_step(others, at, steps, laps)
+          + if at < step { meetings(voice, at, steps, laps) } else { 0 }
     }
 
-    proof cost_fits(voice, step + 1, 0, earlier, span)
-    if is_hit {
-      proof step_cost_is_bounded(earlier, step, steps, laps)
-      total += costs[step]
-      costs[step] += laps
-    }
+    proof meets_itself_each_lap(voice, step, laps)
+    proof step_cost_is_bounded(others, step, steps, laps)
+    if is_hit { costs[step] += laps }
   }
-
-  proof costs_add_up(voice, 0, voice, earlier, span)
-  prove every at in 0..steps {
-    meetings(voice, at, steps, laps) == if voice.cells[at] { laps } else { 0 }
-  } by {
-    meets_itself_each_lap(voice, at, laps)
-  }
-
-  total
 }
 
 // For each step of a voice that has this many, returns the clashes that a hit there would have
