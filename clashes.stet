@@ -126,13 +126,14 @@ fn step_costs(steps: Size, others: [Pattern], span: Int) -> List<i128> {
     invariant costs.size == steps
     invariant every step in 0..steps { 0 <= costs[step] <= index * Int.max_value() }
 
-    // These two line up after `laps` of the voice, and that repeats to fill the span. Steps that
-    // are `common` apart meet the same cells of the other, so only the first few need counting.
+    // These two line up after `laps` of the voice, and that repeats to fill the span. In that time
+    // a step meets each of the other's cells that's a multiple of `common` away, so only the first
+    // few steps need counting.
     common = steps.gcd(other.steps())
     laps = other.steps() / common
     proof common_multiple_is_multiple(span, steps, other.steps(), common)
     repeats = span / steps / laps
-    counts = List.filled_by(common, step => count_meetings(other, step, steps, laps))
+    counts = List.filled_by(common, step => count_meetings(other, step, common, laps))
     prove every step in 0..steps {
       counts[step % common] * repeats == meetings(other, step, steps, span / steps)
     } by {
@@ -148,12 +149,12 @@ fn step_costs(steps: Size, others: [Pattern], span: Int) -> List<i128> {
 // Counts how many of the steps `first`, `first + stride` and so on are hits, for `laps` of them.
 fn count_meetings(other: Pattern, first: Int, stride: Int, laps: Int) -> Int {
   require laps >= 0
-  proved require 0 <= first < stride and stride * laps < 1 << 63
+  proved require 0 <= first < stride and stride * laps == other.cells.size
   claim result == meetings(other, first, stride, laps)
 
   var count = 0
   for lap in 0..laps {
-    if other.is_hit(first + lap * stride) { count += 1 }
+    if other.cells[first + lap * stride] { count += 1 }
   }
 
   count
