@@ -16,10 +16,12 @@ None.
 10. No other choice of free steps drifts less than the placed voice.
 11. A voice that I get for a landing step has a hit on that step.
 12. Without a landing step, every answer is as it was before there were landing steps.
+13. However long a voice is, a request is refused, and never stops my program, if its hits are negative or more than its free steps, or if it has a landing step that isn't free, or a landing step and no hits. That holds at least where the other voices, with any placed earlier, line up within a million steps.
 
 ## Other rules
 - An unrotated rhythm starts on a hit, and each later hit is on its exact time or the first step after it. So 5 in 8 is `x.x.xx.x`, and the cinquillo `x.xx.xx.` is that with a rotation of 6.
 - Voices start together and repeat until they line up again. Each pair of voices that hits on one step of that time is one clash.
+- Where voices come in a few lengths, counting the clashes of twice as many takes about twice as long. Thousands of voices of a day's 86,400 steps take a few seconds at most.
 - A fitted voice is even over the gaps, even where a basic rhythm would fit. 6 hits around `x.......` are `.x.xxxxx`.
 - Writing out a rhythm has no limit on its length.
 - Rotations are refused once the voices' shared cycle is too long for an Int. Otherwise every rotation that could differ is counted exactly, however long that takes.
@@ -35,7 +37,8 @@ None.
 - Without a landing step, no hits give a silent voice, even if no step is free.
 - Several voices are placed in turn, with one clearance, around the others and those placed before. An earlier voice never moves for a later one, and an empty list gives no voices.
 - A negative clearance is refused first, even for an empty list. Then, voice by voice, fewer than one step is refused, and so are hits that are negative or more than the free steps. Without a landing step, nothing else is, not even a huge clearance or a shared cycle that's too long to count.
-- Up to 256 steps, around a few voices as short, take under a second. 10,000 steps take a few seconds at most if a basic rhythm fits.
+- Up to 256 steps, around a few voices as short, take under a second.
+- These take a few seconds at most: a few dozen hits in 86,400 steps, around quiet hours; any hits in up to 604,800 steps, around a few voices no longer, if a basic rhythm fits; and the refusals in rule 13.
 
 ## Landing
 - A landing step is any whole number, so in 16 steps, 20 and -12 both mean step 4. The voice's pattern still starts at step 0.

@@ -62,9 +62,9 @@ A `Rhythm` is just its `hits`, `steps` and `rotation`, so it can be as long as a
 | `pattern.recognize()` | `:even(rhythm)` with the smallest rotation that fits, or `:uneven(imbalance)` with the shortest two stretches that differ by two hits or more. |
 
 A rhythm's `is_hit` and `next_hit` take constant time. Most calls on a pattern are linear in its length, for each layer or voice that they make. These take longer:
-- `count_clashes` makes a copy of the voices, and goes through them once for each length that they come in. So with a few lengths, twice as many voices take twice as long. 1,000 voices of 86,400 steps take a tenth of a second, and with 1,000 of 3,600 as well, under half a second.
+- `count_clashes` makes a copy of the voices, and goes through them once for each length that they come in. So with a few lengths, twice as many voices take twice as long. 1,000 voices of 86,400 steps take about a fifth of a second, and 10,000 of 256 a hundredth.
 - `suggest_rotation` goes through the hits once for each rotation, until the others repeat. That's quick against a short bar. Against an equally long voice it can be steps × hits, which is five to ten seconds for 50,000 hits in 100,000 steps.
-- `suggest_rotations` does that for each voice, and again until none moves.
+- `suggest_rotations` does that for each voice, and again until none moves. That can take minutes for hundreds of voices of 86,400 steps, or for a few with many hits.
 
 Nothing walks through a shared cycle, but to count clashes or suggest rotations, its length has to fit in an Int. Eight voices of 1,000 to 1,007 steps are already refused.
 
@@ -79,10 +79,23 @@ A placed voice uses only *free* steps, which on every repeat are more than the c
 A negative clearance is refused first. Then each voice in turn is refused if it has no steps, or if its hits are negative or more than its free steps.
 
 What placing a voice costs:
-- Finding the free steps takes its length plus the other's, for each other voice, whatever the clearance. Earlier voices count too, so a list of 1,000 voices of 10,000 steps takes about 35 seconds.
-- If a basic rhythm fits, the search takes steps × hits. That's under a second for 10,000 steps, and about 45 seconds for 50,000 hits in 100,000 steps.
-- If none fits, it also takes hits × drift², with the drift in steps, for each starting point that it tries. There's at most one for each run of taken steps. The slowest that we found for 256 steps took 0.02 seconds. In 10,000 steps, 7,001 hits around `x...` take about a second and a half. Around a run of 5,000 taken steps, 100 hits take 2 seconds, and 1,000 take 20. If every fourth step is taken as well, 100 take 35.
-- It needs about 50 bytes for each step and each hit, and if no basic rhythm fits, up to 100 × hits × drift more.
+- The free steps repeat within the voice's length, and within the others' shared cycle. Finding them takes a pass over each other voice, whatever the clearance, and a pass over that repeat for each length that the others come in. Earlier voices count too, so a list of 1,000 voices of 10,000 steps takes about 20 seconds.
+- A refusal for the hits takes no more than that, however long the voice is.
+- If a basic rhythm fits, the search is linear in the steps, whatever the hits. A week's 604,800 take under a tenth of a second.
+- If none fits, it takes steps × hits. It also takes about hits × drift × log(drift), with the drift in steps, for each starting point that it tries. There's at most one for each run of taken steps, and none for a run that's well under both the drift and steps / hits.
+- It needs about 20 bytes for each step, and 8 for each hit. If no basic rhythm fits, that's about 50 for each step and each hit, and up to 100 × hits × drift more.
+
+These are some times where no basic rhythm fits:
+
+| Voice | Around | Time |
+|-|-|-|
+| Up to 256 steps | The slowest that we found | 0.001 s |
+| 24 in 86,400 | The first 8 hours, and the first minute of every ten | 0.04 s |
+| Up to 72 in 86,400 | The slowest quiet hours that we found | 1 s |
+| 1,000 in 86,400 | The first 8 hours, and the first minute of every ten | 2 s, and 1.2 GB |
+| 1,000 in 10,000 | `x...`, and 5,000 hits and then 5,000 rests | 0.1 s |
+| 7,001 in 10,000 | `x...` | 1 s |
+| 60,001 in 86,400 | `x...` | 95 s |
 
 ## Landing on a step
 Of equally good voices, `place_voice` takes the earliest, so 2 in 16 around `x.....x...x.....` is `.x.......x......`. `land_voice` takes one with a hit on the step that you name. Landing on 4, that snare is `....x.......x...`, and so it is for 12, 20 and -12. The pattern still starts at step 0.
@@ -98,10 +111,10 @@ Placing's refusals come first. After those, a voice fails with `CannotLand { lan
 - the step isn't free; or
 - a hit there would make it drift more. That snare can't land on 8, since step 0 is taken, and a basic rhythm fits elsewhere.
 
-In a list, an earlier voice doesn't keep a later one's landing step free, so put the voices that land first. Landing costs about as much time and memory as placing, and so does a refusal for drifting more.
+In a list, an earlier voice doesn't keep a later one's landing step free, so put the voices that land first. Landing costs about as much time and memory as placing, and so does a refusal for drifting more. The other two refusals cost only what finding the free steps does.
 
 ## What's proved
-No call in the table panics, whatever it's given, unless memory runs out.
+No call in the table panics, whatever it's given, unless memory runs out. A program that says `must not panic` can make any of them, and be released.
 
 **Rhythms and patterns**
 - A rhythm's cycle has exactly the requested hits, and any two equally long stretches of it differ by at most one hit. Its pattern has the same hits on the same steps.
@@ -136,8 +149,10 @@ No call in the table panics, whatever it's given, unless memory runs out.
 - Each refusal gives a true reason, with the right numbers, such as how many hits there was room for, or the landing step as you wrote it.
 
 ## Where the proofs stop
-- They don't cover how long a call takes. If no basic rhythm fits, placing a voice of 10,000 steps or more can take many minutes.
-- They don't cover running out of memory, which stops the program. No length is refused for being too long. `rhythm.pattern()` needs a byte for each step, and placing needs about 50 or more. Placing takes some of that before it checks the hits, so even a request that would be refused can stop the program. Check a length that comes from outside before you pass it on.
+- They don't cover how long a call takes. If no basic rhythm fits, placing tens of thousands of hits can take many minutes.
+- They don't cover running out of memory, which stops the program. No length is refused for being too long. `rhythm.pattern()` needs a byte for each step, and placing needs about 20 or more. So check a length that comes from outside before you pass it on. A request to place or land an enormous voice may run out in just these cases:
+  - Its hits fit, and it has no landing step, or it has hits and a free landing step. So it would be placed, even as silence, or refused for drifting more. A list stops at such a voice, even if a later one would be refused.
+  - The other voices, with any placed earlier, also take an enormous number of steps to line up. Its hits are checked with a byte for each step until the free steps repeat, so a million is no trouble.
 - Accents are even over the hits, and fitted voices over the rests. Neither need be even in time.
 - Voices are placed one at a time, so a list may be refused though another order would have fitted.
 - A group's arrangement is one that no single move improves. Moving two voices at once may do better.
@@ -147,4 +162,6 @@ No call in the table panics, whatever it's given, unless memory runs out.
 - That if several counts of accents or fitted voices don't fit, it's the first that's reported.
 - That with nothing in the way, the basic rhythm that's placed is the unrotated one, or the one that's rotated by the landing step.
 - Which arrangement a group gets, if there are several that no single move improves. A few examples check that.
-- That the calls finish on long cycles. test/large.stet tries two million steps, or 10,000 for a rotation against an equally long voice. test/timing.sh times placing at 256 and 10,000 steps, with a landing step and without.
+- That a voice is refused for its hits, or for a landing step with no hits or that isn't free, before it's written out. tests/refusals.tests tries lengths up to an Int's.
+- That a caller's release accepts the proofs that no call panics. test/release.sh releases a program that makes every call.
+- That the calls finish on long cycles. test/large.stet tries two million steps, or 10,000 for a rotation against an equally long voice. test/timing.sh times placing at 256 and 10,000 steps, and test/duty_cycles.sh times counting clashes over a day of seconds, and placing over a day and a week, with a landing step and without.

@@ -44,7 +44,7 @@ fn main() {
 
   check("placing 256 steps within a second", slowest < 1s)
 
-  // With nothing in the way, every rotation fits, and they all have to be compared.
+  // With nothing in the way, every rotation fits.
   silence = Pattern.parse(".")
   for hits in [3_001, 9_999, 10_000] {
     check("placing {hits} in 10,000 within seconds", time_placing(hits, 10_000, silence) < 5s)
@@ -56,6 +56,6 @@ fn main() {
     place_voice(3_001, 10_000, [last_fit.gaps()]) == last_fit,
   )
 
-  // Many hits tie for the smallest offset here, and a search from each would take minutes.
+  // Many hits tie for the smallest offset here, and only one of them needs a search.
   check("placing around a long run", time_placing(500, 3_000, run_of_hits(1_500, 3_000)) < 20s)
 }
