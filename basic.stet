@@ -68,7 +68,6 @@ fn taken_phases(hits: Int, free: Pattern) -> Pattern {
     invariant phase == (step * hits).floor_mod(steps) and free.has_taken_phases(cells, hits, step)
 
     if not is_free { cells[phase] = true }
-    proof position_moves(step * hits, hits, steps)
     phase = (phase + hits) % steps
   }
 

@@ -103,12 +103,6 @@ fn add_costs(edit costs: List<i128>, voice: Pattern, others: [Pattern], span: In
   steps = voice.steps()
   laps = span / steps
   for step, is_hit in voice.cells {
-    invariant costs.size == steps and every at, cost in costs {
-      cost
-        == cost_of_step(others, at, steps, laps)
-          + if at < step { meetings(voice, at, steps, laps) } else { 0 }
-    }
-
     proof meets_itself_each_lap(voice, step, laps)
     proof step_cost_is_bounded(others, step, steps, laps)
     if is_hit { costs[step] += laps }

@@ -40,15 +40,7 @@ fn taken_steps(steps: Int, others: [Pattern], clearance: Int) -> List<Pattern> {
   }
 
   var all = List<Pattern>()
-  for index, other in others {
-    invariant line_up_after(all, steps) and every span: Int {
-      if line_up_after(others, span) { line_up_after(all, span) }
-    }
-
-    invariant every step: Int {
-      is_clear_of(all, step) == is_free(step, steps, others[..index], clearance)
-    }
-
+  for other in others {
     // As it repeats, a step meets each of the other's that's a multiple of `common` away.
     common = steps.gcd(other.steps())
     wide = other.widened(clearance)

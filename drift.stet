@@ -18,8 +18,8 @@ fn due_steps(hits: Int, steps: Int, delay: Int = 0) -> List<Int> {
 }
 
 // For each step of two cycles, returns how long it is until a hit, which here is a free step, or
-// else until their end.
-// Any one cycle of this is called a *lap*, and is the view from the anchor that it starts on.
+// else until their end. Any one cycle of this is called a *lap*, and is the view from the anchor
+// that it starts on.
 fn waits_for(free: Pattern) -> List<Int> {
   claim free.has_waits(result) and are_waits(result)
 

@@ -103,9 +103,8 @@ fn improve_routes(
     route.is_best_of(onward, 0, onward.size, hit, restart, priority)
   }
 
-  spec before = routes
   for level in reverse 0..routes.size.bit_width() {
-    invariant have_same_steps(routes, before)
+    // Counting from 1, the routes at the multiples of the last stride are done.
     invariant every at, route in routes {
       if (at + 1) % (1 << level) == 0 {
         route.is_best_of(onward, 0, onward.size, hit, restart, priority)
@@ -116,8 +115,6 @@ fn improve_routes(
     var at = stride - 1
     while at < routes.size {
       decreases routes.size - at
-      invariant have_same_steps(routes, before)
-      invariant 0 <= at < 1 << 50 and (at + 1) % (2 * stride) == stride
       invariant every done, route in routes {
         if (done + 1) % (2 * stride) == 0 or (done < at and (done + 1) % stride == 0) {
           route.is_best_of(onward, 0, onward.size, hit, restart, priority)
@@ -155,8 +152,6 @@ fn best_route(
 
   var best = route_by(last, hit, step, onward, restart)
   for next in reverse first..last {
-    invariant best.step == step and best.is_best_of(onward, next, last + 1, hit, restart, priority)
-
     if onward[next].step <= step { continue }
 
     // If nothing else tells two routes apart, the one whose next hit is later wins.

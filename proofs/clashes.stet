@@ -76,10 +76,7 @@ proof fn meets_itself_each_lap(voice: Pattern, step: Int, laps: Int) {
   decreases laps
   claim meetings(voice, step, voice.cells.size, laps) == if voice.cells[step] { laps } else { 0 }
 
-  if laps > 0 {
-    meets_itself_each_lap(voice, step, laps - 1)
-    position_is(step + (laps - 1) * voice.cells.size, voice.cells.size, laps - 1, step)
-  }
+  if laps > 0 { meets_itself_each_lap(voice, step, laps - 1) }
 }
 
 // If the laps end with the two voices lined up, it doesn't matter which lap comes first.
@@ -122,7 +119,6 @@ proof fn meetings_shift(other: Pattern, step: Int, stride: Int, common: Int, shi
   skipped = shifts * mix.first
   cycles = shifts * mix.second
   prove shifts * common == skipped * stride + cycles * other.cells.size
-  prove stride * laps == stride / common * other.cells.size
   meetings_slide(other, step, stride, laps, skipped)
   meetings_repeat(other, step + skipped * stride, stride, laps, cycles)
 }
@@ -179,7 +175,6 @@ proof fn rows_are_alike(
 
   if rows > 0 {
     rows_are_alike(other, step, apart, rows - 1, stride, common)
-    prove (rows - 1) * apart == (rows - 1) * (apart / common) * common
     meetings_shift(other, step, stride, common, (rows - 1) * (apart / common))
   }
 }
@@ -192,7 +187,6 @@ proof fn meetings_go_in_order(other: Pattern, step: Int, stride: Int, common: In
   spec laps = other.cells.size / common
   claim meetings(other, step, stride, laps) == meetings(other, step, common, laps)
 
-  prove laps > 0 and is_gcd(common, other.cells.size, common)
   rows_are_alike(other, step, common, laps, stride, common)
   rows_are_alike(other, step, stride, laps, common, common)
   grid_turns(other, step, common, laps, stride, laps)
@@ -397,17 +391,12 @@ proof fn order_keeps_clashes(ordered: [Pattern], voices: [Pattern], span: Int) {
   decreases ordered.size
   claim clashes_among(ordered, span) == clashes_among(voices, span)
 
-  permutation_size(ordered, voices)
   if ordered.last() is some(last) {
-    permutation_has_same_items(ordered, voices)
     index = voices.find_where(voice => identical(voice, last)) else 0
     earlier = ordered[..ordered.size - 1]
     rest = voices[..index] + voices[index + 1..]
-    prove identical(voices[index], last)
-    prove is_permutation(earlier, rest)
     order_keeps_clashes(earlier, rest, span)
     one_voice_and_the_rest(voices, index, span)
-    permutation_sum(earlier, rest, other => clashes_between(last, other, span))
   }
 }
 

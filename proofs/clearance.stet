@@ -20,13 +20,6 @@ spec fn is_clear_of(patterns: [Pattern], step: Int) -> Bool {
 proof fn clear_steps_repeat(patterns: [Pattern], step: Int, period: Int) {
   require line_up_after(patterns, period)
   claim is_clear_of(patterns, step.floor_mod(period)) == is_clear_of(patterns, step)
-
-  prove every pattern in patterns {
-    pattern.sounds(step.floor_mod(period)) == pattern.sounds(step)
-  } by {
-    steps = pattern.cells.size
-    position_repeats(step.floor_mod(period), step.floor_div(period) * (period / steps), steps)
-  }
 }
 
 proof fn one_cycle_is_far_enough(pattern: Pattern, step: Int, clearance: Int) {
@@ -121,7 +114,6 @@ proof fn cycles_have_the_hits(pattern: Pattern, cycles: Int) {
     steps = pattern.cells.size
     cycles_have_the_hits(pattern, cycles - 1)
     stretches_join(pattern, 0, (cycles - 1) * steps, steps)
-    any_cycle_has_the_hits(pattern, (cycles - 1) * steps)
   }
 }
 
@@ -131,7 +123,6 @@ proof fn room_is_counted(free: Pattern, steps: Int, others: [Pattern], clearance
   claim room_for(steps, others, clearance) == steps / free.cells.size * free.hits()
 
   cycles_have_the_hits(free, steps / free.cells.size)
-  prove free.hits_in(0, steps) == room_for(steps, others, clearance)
 }
 
 proof fn free_hits_stay_clear(voice: Pattern, other: Pattern, clearance: Int) {

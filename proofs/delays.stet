@@ -71,20 +71,10 @@ proof fn waits_show_what_fits(free: Pattern, phases: Pattern, waits: [Int], dela
       distance = (step * hits - delay).floor_mod(steps)
       position_moves(delay, distance, steps)
       position_moves(step * hits - delay, delay, steps)
-      prove not phases.sounds(start + distance)
-      prove not phases.cells[(step * hits).floor_mod(steps)]
     }
   } else {
-    phase = (start + waits[start]).floor_mod(steps)
-    prove phases.cells[phase]
-    prove every step in 0..steps {
-      if (step * hits).floor_mod(steps) == phase { is_played(step, delay, hits, steps) }
-    } by {
-      position_moves(step * hits, -delay, steps)
-      position_moves(start + waits[start], -delay, steps)
-      position_moves(delay, waits[start] - delay, steps)
-      position_is(waits[start], steps, 0, waits[start])
-    }
+    // The wait ends on a taken step's phase, and that step would be played.
+    prove phases.sounds(start + waits[start])
   }
 }
 
@@ -97,11 +87,7 @@ proof fn delayed_choice_is_played(choice: [Int], delay: Int, steps: Int, step: I
   claim is_played(step, delay, hits, steps) == choice.has(step)
 
   hits_have_room(choice, 0, steps)
-  prove offset(choice, 0, steps) - hits < delay <= offset(choice, hits - 1, steps)
-  prove -hits < delay <= steps - hits
-  if choice.find(step) is some(hit) {
-    position_is(step * hits - delay, steps, hit, offset(choice, hit, steps) - delay)
-  } else if is_played(step, delay, hits, steps) {
+  if not choice.has(step) and is_played(step, delay, hits, steps) {
     hit = (step * hits - delay).floor_div(steps)
     prove 0 <= offset(choice, hit, steps) - delay < hits
   }
@@ -152,9 +138,7 @@ proof fn steady_choice_is_due(choice: [Int], steps: Int) {
 
   anchor = earliest_hit(choice, hits, steps)
   distance = steps - choice[anchor]
-  moving_renumbers(choice, distance, steps)
   moving_keeps_shape(choice, distance, steps)
-  prove is_moved(tour, choice, anchor, distance, steps)
   prove every hit in 0..hits { 0 <= offset(tour, hit, steps) < hits } by {
     moving_shifts_offsets(tour, choice, anchor, distance, steps, hit)
   }
@@ -170,10 +154,6 @@ proof fn longer_delay_is_never_earlier(
   require choice.size == rival.size, delay >= rival_delay
   require is_delayed(choice, delay, steps), is_delayed(rival, rival_delay, steps)
   claim is_never_earlier(choice, rival)
-
-  prove every hit, step in choice { step >= rival[hit] } by {
-    prove offset(choice, hit, steps) > offset(rival, hit, steps) - choice.size
-  }
 }
 
 proof fn steady_choices_are_alike(choice: [Int], rival: [Int], steps: Int) {
@@ -191,7 +171,6 @@ proof fn steady_choices_are_alike(choice: [Int], rival: [Int], steps: Int) {
   rival_tour = seen_from(rival, earliest_hit(rival, hits, steps), steps)
   longer_delay_is_never_earlier(tour, 0, rival_tour, 0, steps)
   longer_delay_is_never_earlier(rival_tour, 0, tour, 0, steps)
-  prove tour == rival_tour
 }
 
 proof fn best_delay_is_best(free: Pattern, choice: [Int], delay: Int) {
@@ -202,9 +181,6 @@ proof fn best_delay_is_best(free: Pattern, choice: [Int], delay: Int) {
 
   claim free.has_steady_best(choice, hits)
 
-  delay_fits_if_offered(free, choice, delay)
-  prove drift_of(choice, steps) < hits
-  prove offset(choice, 0, steps) == choice[0] * hits
   prove choice[0] == delay.ceil_div(hits)
   prove every rival: [Int] {
     if free.offers(rival, hits) and drift_of(rival, steps) < hits {
@@ -217,7 +193,6 @@ proof fn best_delay_is_best(free: Pattern, choice: [Int], delay: Int) {
     steady_choices_are_alike(choice, rival, steps)
     rival_delay = smallest_offset(rival, steps)
     prove rival_delay <= offset(rival, 0, steps) and offset(rival, 0, steps) == rival[0] * hits
-    prove (choice[0] - 1) * hits < rival_delay <= delay or choice[0] * hits < rival_delay
     if rival_delay <= delay {
       longer_delay_is_never_earlier(choice, delay, rival, rival_delay, steps)
     }

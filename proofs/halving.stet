@@ -43,7 +43,7 @@ spec fn Route.serves_better(
     .beats(rival.rank().preceded(hit, step, rival.step, restart), priority)
 }
 
-// Two routes that cross have more squares than if they swapped their ends.
+// An earlier step can't prefer the later route while a later step prefers the earlier one.
 proof fn routes_never_cross(
   step: Int,
   later_step: Int,
@@ -57,6 +57,7 @@ proof fn routes_never_cross(
   claim rest.serves_better(later_rest, hit, step, restart, priority)
     or later_rest.serves_better(rest, hit, later_step, restart, priority)
 
+  // Two routes that cross have more squares than if they swapped their ends.
   prove square(rest.step - step) + square(later_rest.step - later_step)
     < square(later_rest.step - step) + square(rest.step - later_step)
 }
@@ -112,7 +113,6 @@ proof fn neighbors_bound_the_best(
   claim is_bounded(routes[at].step, first, last, hit, onward, restart, priority)
 
   step = routes[at].step
-  prove step < onward[last].step
   prove every earlier in 0..first {
     if step < onward[earlier].step {
       onward[first].serves_better(onward[earlier], hit, step, restart, priority)
@@ -127,11 +127,6 @@ proof fn neighbors_bound_the_best(
   } by {
     after = routes[at + stride].step
     routes_never_cross(step, after, onward[last], onward[later], hit, restart, priority)
-  }
-
-  if last < first {
-    prove onward[first].serves_better(onward[last], hit, step, restart, priority)
-    prove onward[last].serves_better(onward[first], hit, step, restart, priority)
   }
 }
 
@@ -182,9 +177,4 @@ proof fn routes_are_complete(
   }
 
   claim search.has_routes(routes, hit, onward, steps)
-
-  prove every route in routes { 0 <= route.squares <= steps * (steps - route.step) } by {
-    rest = onward[route.next]
-    prove square(rest.step - route.step) <= steps * (rest.step - route.step)
-  }
 }
