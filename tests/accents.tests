@@ -4,6 +4,7 @@ test "accents are spread over the hits, and rotate from hit to hit" {
   pattern = Pattern.parse("x..x..x.x..x.")
   expect "{pattern.accents(2)}" == "x.......x...."
   expect "{pattern.accents(2, rotation: 1)}" == "...x.......x."
+  expect "{pattern.accents(2, rotation: -1)}" == "......x....x."
   expect pattern.accents(5) == pattern
 }
 

@@ -15,6 +15,14 @@ test "voices of different lengths are followed until they line up" {
   expect count_clashes(voices) == 2
 }
 
+test "no voices line up after one step" { expect shared_cycle([]) == 1 }
+
+test "voices of two lengths are counted though they take turns in the list" {
+  voices = parsed(["x.x.", "x..", "xx..", "x.x", "x..."])
+  expect shared_cycle(voices) == 12
+  expect count_clashes(voices) == 28
+}
+
 test "the count is what a walk through the shared cycle finds" (band: Band) {
   voices = band.map(cells => Pattern(cells))
   expect (shared_cycle(voices), count_clashes(voices)) == model.walk(band.map(cells => cells))

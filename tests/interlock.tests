@@ -4,6 +4,7 @@ test "a voice is spread over the rests, and rotates from rest to rest" {
   kick = Rhythm(4, 16).pattern()
   expect "{kick.fit_voice(4)}" == ".x...x...x...x.."
   expect "{kick.fit_voice(4, rotation: 1)}" == "..x...x...x...x."
+  expect "{Pattern.parse("x...x...").fit_voice(2, rotation: -1)}" == "...x...x"
   expect kick.fit_voice(12) == kick.gaps()
 }
 
@@ -17,6 +18,11 @@ test "a voice that doesn't fit is refused, with the room that was left" {
   expect tresillo.fit_voices([2, 4]) fails :does_not_fit(Overfill { hits: 4, room: 3 })
   expect tresillo.fit_voices([6, -1]) fails :does_not_fit(Overfill { hits: 6, room: 5 })
   expect tresillo.fit_voices([each(-1, Int.max_value()), 1]) fails :does_not_fit(_)
+}
+
+test "a pattern with no rests has room only for silence" {
+  expect "{Pattern.parse("xxx").fit_voice(0)}" == "..."
+  expect Pattern.parse("xxx").fit_voice(1) fails :does_not_fit(Overfill { hits: 1, room: 0 })
 }
 
 test "a voice can be fitted around two others of one length" {

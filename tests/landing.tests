@@ -10,6 +10,10 @@ fn around(other: Str, hits: Int, steps: Int, landing: Int, clearance: Int = 0) -
   "{land_voice(hits, steps, [Pattern.parse(other)], landing, clearance)}"
 }
 
+fn steps_hit(voice: Pattern) -> List<Int> {
+  List.filled_by(voice.steps(), step => step).filter(step => voice.is_hit(step))
+}
+
 test "a snare lands on the backbeat, by any name for one of its steps" {
   expect around(kick, 2, 16, landing: each(4, 12, 20, -12)) == "....x.......x..."
   expect "{place_voice(2, 16, [Pattern.parse(kick)])}" == ".x.......x......"
@@ -36,6 +40,25 @@ test "a tie goes to the latest second hit, counted from the landing step" {
 test "a voice lands around another length, and with a clearance" {
   expect around("x...............", 3, 12, landing: 2) == "..x...x...x."
   expect around("x.......", 2, 16, landing: 5, clearance: 2) == ".....x.......x.."
+}
+
+test "a voice is placed, lands or is refused around two other lengths" {
+  others = [Pattern.parse("x......."), Pattern.parse("..x.............")]
+  expect "{place_voice(3, 12, others)}" == ".x...x...x.."
+  expect "{land_voice(3, 12, others, landing: -1)}" == "...x...x...x"
+  expect place_voice(7, 12, others) fails :does_not_fit(Overfill { hits: 7, room: 6 })
+}
+
+test "where no basic rhythm fits, the other hits make way for the one that lands" {
+  others = [Pattern.parse("x".repeat(25) + ".".repeat(35)), Pattern.parse("x...")]
+  expect steps_hit(place_voice(7, 60, others)) == [25, 31, 37, 43, 49, 54, 59]
+  expect steps_hit(land_voice(7, 60, others, landing: 42)) == [25, 31, 37, 42, 47, 53, 59]
+  expect steps_hit(land_voice(7, 60, others, landing: 26)) == [25, 26, 33, 39, 46, 53, 59]
+}
+
+test "a voice of one step lands on any step, if that's free" {
+  expect "{land_voice(1, 1, [], landing: -7)}" == "x"
+  expect around("...x", 1, 1, landing: -7) fails :does_not_fit(Overfill { hits: 1, room: 0 })
 }
 
 test "placing's own refusals come first, in their order" {
@@ -149,6 +172,17 @@ test "each voice of a list has a landing step of its own, or none" {
 test "an earlier voice doesn't keep a later one's landing step free" {
   requests = [Request { hits: 2, steps: 16 }, Request { hits: 1, steps: 16, landing: 17 }]
   expect several_around(kick, requests) fails CannotLand { landing: 17 }
+}
+
+test "a voice in a list lands clear of those before it" {
+  first = Request { hits: 2, steps: 16, landing: -12 }
+  second = Request { hits: 1, steps: 16 }
+  clear = [first, second, Request { hits: 1, steps: 16, landing: 14 }]
+  expect several_around("x.......", clear, clearance: 1)
+    == ["....x.......x...", "..x.............", "..............x."]
+
+  too_near = [first, second, Request { hits: 1, steps: 16, landing: 3 }]
+  expect several_around("x.......", too_near, clearance: 1) fails CannotLand { landing: 3 }
 }
 
 test "a list is refused for its clearance, and then voice by voice" {

@@ -25,6 +25,7 @@ test "a pattern repeats in both directions" {
 
 test "a rotation moves the hits later, and wraps" {
   expect "{Pattern.parse("xx...").rotated(each(4, -1, 14))}" == "x...x"
+  expect "{Pattern.parse("xx...").rotated(Int.min_value())}" == "..xx."
 }
 
 test "a pattern rotates and finds hits as its rhythm does" (rotation: Int, from: i32) {

@@ -44,6 +44,11 @@ test "voices that all start on the beat are moved apart" {
   expect count_clashes(arrangement.voices) == 0
 }
 
+test "a lone voice stays put, and so does one that has no better place" {
+  expect suggest_rotations([Pattern.parse("x.x.")]).rotations == [0]
+  expect suggest_rotations(List.filled(3, Pattern.parse("x."))).rotations == [0, 1, 0]
+}
+
 test "a voice moves again if a later one has made room for it" {
   arrangement = suggest_rotations([2, 1, 4].map(hits => Rhythm(hits, 8).pattern()))
   expect arrangement.rotations == [0, 2, 1]
