@@ -164,4 +164,4 @@ No call in the table panics, whatever it's given, unless memory runs out. A prog
 - Which arrangement a group gets, if there are several that no single move improves. A few examples check that.
 - That a voice is refused for its hits, or for a landing step with no hits or that isn't free, before it's written out. tests/refusals.tests tries lengths up to an Int's.
 - That a caller's release accepts the proofs that no call panics. test/release.sh releases a program that makes every call.
-- That the calls finish on long cycles. test/large.stet tries two million steps, or 10,000 for a rotation against an equally long voice. test/timing.sh times placing at 256 and 10,000 steps, and test/duty_cycles.sh times counting clashes over a day of seconds, and placing over a day and a week, with a landing step and without.
+- That the calls finish on long cycles. test/timing.sh times the calls on a pattern at two million steps, a rotation against an equally long voice at 10,000, counting clashes over a day of seconds, and placing from 256 steps to a week of seconds, with a landing step and without.

@@ -1,61 +1,43 @@
-// Times placing, with a landing step and without, at the sizes that it has to handle quickly.
-// test/timing.sh builds and runs this.
+// Times each job at the sizes that it has to handle, and checks its answer. test/timing.sh builds
+// and runs this. A new timing goes in the part for its job, and is called from that part's first
+// function.
 
-import evenbeats { Pattern, Rhythm, count_clashes, land_voice, place_voice }
-
-fn check(what: Str, is_right: Bool) {
-  if not is_right { panic("failed: {what}") }
-  Console.print("ok: {what}")
+import evenbeats {
+  CannotLand, Pattern, Rhythm, count_clashes, land_voice, place_voice, shared_cycle,
+  suggest_rotations,
 }
+import random
 
-// Places a voice around the other, and then lands one on a step that the first shows to be
-// possible. Checks both voices, and returns the longer time.
-fn time_placing(hits: Int, steps: Int, other: Pattern) -> Duration {
-  start = Clock.monotonic()
-  voice = place_voice(hits, steps, [other])
-  if voice.hits() != hits or count_clashes([voice, other]) != 0 {
-    panic("wrong answer: placing {hits} in {steps}")
-  }
+part patterns, clashes, placing
 
-  landing = voice.next_hit(steps / 2) else panic("the voice has hits")
-  placed = Clock.monotonic()
-  landed = land_voice(hits, steps, [other], landing)
-  if landed.hits() != hits or count_clashes([landed, other]) != 0 or not landed.is_hit(landing) {
-    panic("wrong answer: landing {hits} in {steps}")
-  }
-
-  max(placed - start, Clock.monotonic() - placed)
-}
-
-// A long run of taken steps forces the most drift, which leaves each hit the most steps to try.
-fn run_of_hits(length: Int, steps: Int) -> Pattern {
-  Pattern(List.filled_by(steps, step => step < length)).rotated(steps / 3)
-}
+const day = 86_400
+const week = 7 * day
 
 fn main() {
-  var slowest = 0s
-  for steps in [256, 128, 64, 16] {
-    for length in 1..steps by 7 {
-      for hits in 4..=256 - length * (256 / steps) by 4 {
-        slowest = max(slowest, time_placing(hits, 256, run_of_hits(length, steps)))
-      }
-    }
-  }
+  time_patterns()
+  time_clashes()
+  time_placing()
+}
 
-  check("placing 256 steps within a second", slowest < 1s)
+// Checks that a job gives the right answer within a few seconds.
+fn check_quickly<E>(what: Str, is_right: fn() -> Bool fails E) fails E {
+  check_time(what, time_answer(what, is_right))
+}
 
-  // With nothing in the way, every rotation fits.
-  silence = Pattern.parse(".")
-  for hits in [3_001, 9_999, 10_000] {
-    check("placing {hits} in 10,000 within seconds", time_placing(hits, 10_000, silence) < 5s)
-  }
+// Checks a job's answer, and returns how long it took.
+fn time_answer<E>(what: Str, is_right: fn() -> Bool fails E) -> Duration fails E {
+  start = Clock.monotonic()
+  if not is_right() { panic("wrong answer: {what}") }
+  Clock.monotonic() - start
+}
 
-  last_fit = Rhythm(3_001, 10_000, 7_777).pattern()
-  check(
-    "placing the only rotation that fits",
-    place_voice(3_001, 10_000, [last_fit.gaps()]) == last_fit,
-  )
+fn check_time(what: Str, time: Duration, limit: Duration = 5s) {
+  Console.print("{what}: {time}")
+  if time >= limit { panic("too slow: {what}") }
+}
 
-  // Many hits tie for the smallest offset here, and only one of them needs a search.
-  check("placing around a long run", time_placing(500, 3_000, run_of_hits(1_500, 3_000)) < 20s)
+// Returns this many voices, which start a minute apart.
+fn staggered(count: Size, hits: Int, steps: Int) -> List<Pattern> {
+  first = Rhythm(hits, steps).pattern()
+  List.filled_by(count, index => first.rotated(60 * index))
 }
