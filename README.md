@@ -162,6 +162,6 @@ No call in the table panics, whatever it's given, unless memory runs out. A prog
 - That if several counts of accents or fitted voices don't fit, it's the first that's reported.
 - That with nothing in the way, the basic rhythm that's placed is the unrotated one, or the one that's rotated by the landing step.
 - Which arrangement a group gets, if there are several that no single move improves. A few examples check that.
-- That a voice is refused for its hits, or for a landing step with no hits or that isn't free, before it's written out. tests/refusals.tests tries lengths up to an Int's.
+- That a voice is refused for its hits, or for a landing step with no hits or that isn't free, before it's written out. tests/huge_voices.tests tries lengths up to an Int's.
 - That a caller's release accepts the proofs that no call panics. test/release.sh releases a program that makes every call.
 - That the calls finish on long cycles. test/timing.sh times the calls on a pattern at two million steps, a rotation against an equally long voice at 10,000, counting clashes over a day of seconds, and placing from 256 steps to a week of seconds, with a landing step and without.

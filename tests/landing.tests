@@ -2,6 +2,7 @@ import evenbeats {
   CannotLand, Counts, Overfill, Pattern, Request, Rhythm, land_voice, land_voices, place_voice,
   place_voices,
 }
+import ./inputs { Few, long_cycle, longer_cycles, runs_in, small_voice }
 import ./model { Band, cells_of }
 
 const kick = "x.....x...x....."
@@ -127,16 +128,13 @@ test "a voice lands as trying every choice would, around several others" (
   }
 }
 
-// Ties are rare at random, so this goes through runs of taken steps, which make many.
 test "landing settles ties as trying every choice would, around runs in longer cycles" {
-  steps = each(12, 14, 15, 16, 18, 20, 24)
-  for bar in [steps, steps / 2] {
-    for open in 3..=min(bar - 1, 10 * bar / steps) {
-      other = Pattern(List.filled_by(bar, step => step >= open)).rotated(-2)
-      free = model.free_cells(steps, [other.cells], 0)
-      for hits in 1..=free.count(cell => cell) {
-        for landing in 0..steps { expect_best(free, hits, [other], landing) }
-      }
+  steps = each(longer_cycles)
+  for run in runs_in(steps) {
+    other = Pattern(model.rotated(run, -2))
+    free = model.free_cells(steps, [other.cells], 0)
+    for hits in 1..=free.count(cell => cell) {
+      for landing in 0..steps { expect_best(free, hits, [other], landing) }
     }
   }
 }
@@ -145,9 +143,7 @@ test "a few free steps of a long cycle are landed on as trying every choice woul
   picks: List<u8>,
   length: u8,
 ) {
-  steps = Int(length) + 1
-  var free = List.filled(steps, false)
-  for pick in picks.first_items(8) { free[pick % steps] = true }
+  free = long_cycle(length, picks.first_items(8))
   for hits in 1..=free.count(cell => cell) {
     for landing in picks.first_items(8) { expect_best(free, hits, [Pattern(free).gaps()], landing) }
   }
@@ -212,36 +208,23 @@ test "a list with no landing steps is placed as its counts are" {
   expect land_voices(requests, others, clearance) == place_voices(counts, others, clearance)
 }
 
-type Few = Int where 0 <= it <= 3
-
 test "several voices land as trying every choice would in turn" (
   sizes: List<(Few, Few, Int?)>,
   is_spaced: Bool,
 ) {
-  requests =
-    sizes.map(((hits, bars, landing)) => Request { hits, steps: [4, 8, 12, 16][bars], landing })
+  list = sizes.map(((hits, size, landing)) => small_voice(hits, size, landing))
+  requests = list.map((model.Wanted { hits, steps, landing }) => Request { hits, steps, landing })
   other = Pattern.parse("x.......")
   clearance = Int(is_spaced)
-  var voices: List<List<Bool>> = [other.cells]
-  for Request { hits, steps, landing } in requests {
-    free = model.free_cells(steps, voices, clearance)
-    room = free.count(cell => cell)
-    if hits > room {
-      expect land_voices(requests, [other], clearance) fails :does_not_fit(Overfill { hits, room })
-      return
+  match model.in_turn(list, other.cells, clearance) {
+    :voices(cells) => {
+      expect land_voices(requests, [other], clearance).map(voice => voice.cells) == cells
     }
-
-    if landing is some(step) {
-      cells = model.landed(free, hits, step) else {
-        expect land_voices(requests, [other], clearance) fails CannotLand { landing: step }
-        return
-      }
-
-      voices.push(cells)
-    } else {
-      voices.push(model.placed(free, hits))
+    :does_not_fit((hits, room)) => {
+      expect land_voices(requests, [other], clearance) fails :does_not_fit(Overfill { hits, room })
+    }
+    :cannot_land(landing) => {
+      expect land_voices(requests, [other], clearance) fails CannotLand { landing }
     }
   }
-
-  expect land_voices(requests, [other], clearance).map(voice => voice.cells) == voices[1..]
 }

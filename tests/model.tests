@@ -84,7 +84,7 @@ pub fn squares(choice: [Int], steps: Int) -> Int {
   total
 }
 
-// Tries every choice of free steps, and ranks them in the ticket's words.
+// Tries every choice of free steps, and returns the cells of the one with the lowest rank.
 pub fn placed(free: [Bool], hits: Int) -> List<Bool> {
   if hits == 0 { return List.filled(free.size, false) }
   all = choices(free, hits)
@@ -107,7 +107,34 @@ pub fn landed(free: [Bool], hits: Int, landing: Int) -> List<Bool>? {
   List.filled_by(steps, step => best.has(step))
 }
 
-// Of two choices, the one with the lower rank is placed.
+// Of two choices, the one with the lower rank is placed. That's the least drift, then the least
+// squares, then the earliest first hit, and then the latest second, third and so on.
 pub fn rank(choice: [Int], steps: Int) -> List<Int> {
   [drift(choice, steps), squares(choice, steps), choice[0]] + choice[1..].map(step => -step)
+}
+
+pub data Wanted { hits: Int, steps: Int, landing: Int? }
+
+pub type Outcome =
+  | voices(List<List<Bool>>)
+  | does_not_fit((Int, Int))  // This holds the hits and the room.
+  | cannot_land(Int)
+
+// Places or lands each voice around the other and those before it, until one is refused.
+pub fn in_turn(list: [Wanted], other: [Bool], clearance: Int) -> Outcome {
+  var voices: List<List<Bool>> = [other]
+  for Wanted { hits, steps, landing } in list {
+    free = free_cells(steps, voices, clearance)
+    room = free.count(cell => cell)
+    if hits > room { return :does_not_fit((hits, room)) }
+
+    if landing is some(step) {
+      cells = landed(free, hits, step) else return :cannot_land(step)
+      voices.push(cells)
+    } else {
+      voices.push(placed(free, hits))
+    }
+  }
+
+  :voices(voices[1..])
 }

@@ -1,6 +1,7 @@
 import evenbeats {
   Counts, Overfill, Pattern, Problem, Rhythm, count_clashes, place_voice, place_voices,
 }
+import ./inputs { Few, long_cycle, longer_cycles, runs_in, small_voice }
 import ./model { Band, cells_of }
 
 fn around(other: Str, hits: Int, steps: Int, clearance: Int = 0) -> Text {
@@ -128,41 +129,33 @@ test "a negative clearance is refused before any voice, and even with none" {
   expect several_around("x...", [(1, 0)], clearance: -1) fails :negative_clearance
 }
 
-type Few = Int where 0 <= it <= 3
-
 test "several voices are those that trying every choice gives in turn" (
   sizes: List<(Few, Few)>,
   is_spaced: Bool,
 ) {
-  counts = sizes.map(((hits, bars)) => Counts { hits, steps: [4, 8, 12, 16][bars] })
+  list = sizes.map(((hits, size)) => small_voice(hits, size))
+  counts = list.map(wanted => Counts { hits: wanted.hits, steps: wanted.steps })
   other = Pattern.parse("x.......")
   clearance = Int(is_spaced)
-  var voices: List<List<Bool>> = [other.cells]
-  for Counts { hits, steps } in counts {
-    free = model.free_cells(steps, voices, clearance)
-    room = free.count(cell => cell)
-    if hits > room {
-      expect place_voices(counts, [other], clearance) fails :does_not_fit(Overfill { hits, room })
-      return
+  match model.in_turn(list, other.cells, clearance) {
+    :voices(cells) => {
+      expect place_voices(counts, [other], clearance).map(voice => voice.cells) == cells
     }
-
-    voices.push(model.placed(free, hits))
+    :does_not_fit((hits, room)) => {
+      expect place_voices(counts, [other], clearance) fails :does_not_fit(Overfill { hits, room })
+    }
+    :cannot_land(_) => panic("no voice has a landing step")
   }
-
-  expect place_voices(counts, [other], clearance).map(voice => voice.cells) == voices[1..]
 }
 
-// Ties are rare at random, so this goes through runs of taken steps, which make many.
 test "ties are settled as trying every choice would, around runs in longer cycles" {
-  steps = each(12, 14, 15, 16, 18, 20, 24)
-  for bar in [steps, steps / 2] {
-    for open in 3..=min(bar - 1, 10 * bar / steps) {
-      for rotation in 0..bar {
-        other = Pattern(List.filled_by(bar, step => step >= open)).rotated(rotation)
-        free = model.free_cells(steps, [other.cells], 0)
-        for hits in 0..=free.count(cell => cell) {
-          expect place_voice(hits, steps, [other]).cells == model.placed(free, hits)
-        }
+  steps = each(longer_cycles)
+  for run in runs_in(steps) {
+    for rotation in 0..run.size {
+      other = Pattern(model.rotated(run, rotation))
+      free = model.free_cells(steps, [other.cells], 0)
+      for hits in 0..=free.count(cell => cell) {
+        expect place_voice(hits, steps, [other]).cells == model.placed(free, hits)
       }
     }
   }
@@ -172,11 +165,9 @@ test "a few free steps of a long cycle are chosen as trying every choice would" 
   picks: List<u8>,
   length: u8,
 ) {
-  steps = Int(length) + 1
-  var free = List.filled(steps, false)
-  for pick in picks.first_items(10) { free[pick % steps] = true }
+  free = long_cycle(length, picks.first_items(10))
   for hits in 0..=free.count(cell => cell) {
-    expect place_voice(hits, steps, [Pattern(free).gaps()]).cells == model.placed(free, hits)
+    expect place_voice(hits, free.size, [Pattern(free).gaps()]).cells == model.placed(free, hits)
   }
 }
 

@@ -1,5 +1,5 @@
 import evenbeats { Imbalance, Pattern, Rhythm, Stretch }
-import ./model
+import ./model { cells_of }
 
 test "traditional rhythms are recognized" {
   expect Pattern.parse("x..x..x.").recognize() == :even(Rhythm(3, 8))          // The tresillo.
@@ -49,9 +49,7 @@ fn check_recognition(cells: [Bool]) {
 
 test "every pattern of up to 12 steps is judged as comparing all its stretches would" {
   for steps in 1..=12 {
-    for bits in 0..1 << steps {
-      check_recognition(List.filled_by(steps, step => (bits >> step) & 1 == 1))
-    }
+    for bits in 0..1 << steps { check_recognition(cells_of(bits, steps)) }
   }
 }
 

@@ -47,21 +47,21 @@ test "a huge voice can't land with no hits or on a taken step, and its hits are 
   })
 }
 
-type Laps = Int where 1 <= it <= Int.max_value() / 60
+type Bars = Int where 1 <= it <= Int.max_value() / 60
 type Bar = Int where 1 <= it <= 60
 
 // A band lines up within 60 steps, so its free steps repeat within that many too.
 test "a voice of any length is refused as one repeat of its free steps says" (
   band: Band,
   bar: Bar,
-  laps: Laps,
+  bars: Bars,
   is_spaced: Bool,
   any_hits: Int,
   landing: Int,
 ) {
   others = band.map(cells => Pattern(cells))
   clearance = Int(is_spaced)
-  for steps in [bar * laps, bar * (Int.max_value() / 60 - laps + 1)] {
+  for steps in [bar * bars, bar * (Int.max_value() / 60 - bars + 1)] {
     free = model.free_cells(steps.gcd(60), band.map(cells => cells), clearance)
     room = free.count(cell => cell) * (steps / free.size)
     for hits in [-1, 0, 1, room, room + 1, any_hits] {
