@@ -11,7 +11,9 @@ part proofs/cycles
 part proofs/rhythm
 part proofs/pattern
 part proofs/multiples
+part proofs/meetings
 part proofs/clashes
+part proofs/rotations
 part proofs/recognition
 part proofs/runs
 part proofs/bounds
