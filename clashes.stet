@@ -1,4 +1,7 @@
 // Counts the clashes between voices, which may have different lengths.
+//
+// A *round* is one time through a voice's own cycle. A step's *cost* is the number of clashes that
+// a hit on it would have with the other voices, in all the rounds of a shared cycle.
 
 part of evenbeats
 
@@ -20,15 +23,15 @@ pub fn shared_cycle(voices: [Pattern]) -> Int fails Problem {
     }
 
     common = cycle.gcd(voice.steps())
-    laps = voice.steps() / common
+    rounds = voice.steps() / common
 
     prove every span: Int {
-      if line_up_after(voices, span) { span % (cycle * laps) == 0 and span >= cycle * laps }
+      if line_up_after(voices, span) { span % (cycle * rounds) == 0 and span >= cycle * rounds }
     } by {
       common_multiple_is_multiple(span, cycle, voice.steps(), common)
     }
 
-    cycle = cycle.checked_mul(laps) else fail :cycle_too_long
+    cycle = cycle.checked_mul(rounds) else fail :cycle_too_long
   }
 
   cycle
@@ -55,6 +58,9 @@ pub fn count_clashes(voices: [Pattern]) -> Int fails Problem {
   ordered = voices.sorted_by(voice => -voice.steps())
   proof order_keeps_clashes(ordered, voices, span)
 
+  // The costs stay one voice behind: a voice is added to them only once the next is known to be as
+  // long. Adding each at once would take up to twice as long for a few long voices of different
+  // lengths, whose costs are never read again.
   var total = 0, costs = List<i128>()
   for index, voice in ordered {
     invariant total == clashes_among(ordered[..index], span)
@@ -101,11 +107,11 @@ fn add_costs(edit costs: List<i128>, voice: Pattern, others: [Pattern], span: In
   claim costs.size == voice.cells.size and are_costs(costs, others + [voice], span)
 
   steps = voice.steps()
-  laps = span / steps
+  rounds = span / steps
   for step, is_hit in voice.cells {
-    proof meets_itself_each_lap(voice, step, laps)
-    proof step_cost_is_bounded(others, step, steps, laps)
-    if is_hit { costs[step] += laps }
+    proof meets_itself_each_round(voice, step, rounds)
+    proof step_cost_is_bounded(others, step, steps, rounds)
+    if is_hit { costs[step] += rounds }
   }
 }
 
@@ -120,14 +126,14 @@ fn step_costs(steps: Size, others: [Pattern], span: Int) -> List<i128> {
     invariant costs.size == steps
     invariant every step in 0..steps { 0 <= costs[step] <= index * Int.max_value() }
 
-    // These two line up after `laps` of the voice, and that repeats to fill the span. In that time
-    // a step meets each of the other's cells that's a multiple of `common` away, so only the first
-    // few steps need counting.
+    // These two line up after `rounds` of the voice, and that repeats to fill the span. In that
+    // time a step meets each of the other's cells that's a multiple of `common` away, so only the
+    // first few steps need counting.
     common = steps.gcd(other.steps())
-    laps = other.steps() / common
+    rounds = other.steps() / common
     proof common_multiple_is_multiple(span, steps, other.steps(), common)
-    repeats = span / steps / laps
-    counts = List.filled_by(common, step => count_meetings(other, step, common, laps))
+    repeats = span / steps / rounds
+    counts = List.filled_by(common, step => count_meetings(other, step, common, rounds))
     prove every step in 0..steps {
       counts[step % common] * repeats == meetings(other, step, steps, span / steps)
     } by {
@@ -140,15 +146,15 @@ fn step_costs(steps: Size, others: [Pattern], span: Int) -> List<i128> {
   costs
 }
 
-// Counts how many of the steps `first`, `first + stride` and so on are hits, for `laps` of them.
-fn count_meetings(other: Pattern, first: Int, stride: Int, laps: Int) -> Int {
-  require laps >= 0
-  proved require 0 <= first < stride and stride * laps == other.cells.size
-  claim result == meetings(other, first, stride, laps)
+// Counts how many of the steps `first`, `first + stride` and so on are hits, for `rounds` of them.
+fn count_meetings(other: Pattern, first: Int, stride: Int, rounds: Int) -> Int {
+  require rounds >= 0
+  proved require 0 <= first < stride and stride * rounds == other.cells.size
+  claim result == meetings(other, first, stride, rounds)
 
   var count = 0
-  for lap in 0..laps {
-    if other.cells[first + lap * stride] { count += 1 }
+  for round in 0..rounds {
+    if other.cells[first + round * stride] { count += 1 }
   }
 
   count

@@ -204,10 +204,10 @@ fn clashes_by_rotation(voice: Pattern, others: [Pattern], span: Int) -> List<i12
   }
 
   steps = voice.steps()
-  spec laps = span / steps
+  spec rounds = span / steps
   one_cycle = step_costs(steps, others, span)
   costs = one_cycle + one_cycle  // With two cycles, a rotated hit's step doesn't have to wrap.
-  prove every step in 0..2 * steps { costs[step] == cost_of_step(others, step, steps, laps) } by {
+  prove every step in 0..2 * steps { costs[step] == cost_of_step(others, step, steps, rounds) } by {
     cost_repeats(others, step - steps, steps, span)
   }
 
@@ -216,7 +216,7 @@ fn clashes_by_rotation(voice: Pattern, others: [Pattern], span: Int) -> List<i12
   var totals = List.filled(period, i128(0))
   for step, is_hit in voice.cells {
     invariant every rotation in 0..period {
-      totals[rotation] == cost_of_hits(voice, step, rotation, others, laps)
+      totals[rotation] == cost_of_hits(voice, step, rotation, others, rounds)
     }
 
     if not is_hit { continue }
@@ -236,7 +236,7 @@ fn clashes_by_rotation(voice: Pattern, others: [Pattern], span: Int) -> List<i12
   } by {
     rotation_wraps(voice, rotation, rotated)
     costs_add_up(voice, rotation.floor_mod(steps), rotated, others, span)
-    total_repeats(voice, steps, rotation.floor_mod(steps), others, laps, costs, period)
+    total_repeats(voice, steps, rotation.floor_mod(steps), others, rounds, costs, period)
   }
 
   clashes

@@ -2,19 +2,27 @@
 
 part of evenbeats
 
-proof fn step_cost_is_bounded(others: [Pattern], step: Int, stride: Int, laps: Int) {
-  require others.size <= 1 << 56, 0 <= laps < 1 << 63
-  claim 0 <= cost_of_step(others, step, stride, laps) <= 1 << 119
+proof fn step_cost_is_bounded(others: [Pattern], step: Int, stride: Int, rounds: Int) {
+  require others.size <= 1 << 56, 0 <= rounds < 1 << 63
+  claim 0 <= cost_of_step(others, step, stride, rounds) <= 1 << 119
 
-  prove cost_of_step(others, step, stride, laps) <= others.size * laps
+  prove cost_of_step(others, step, stride, rounds) <= others.size * rounds
 }
 
-proof fn cost_is_bounded(voice: Pattern, length: Int, rotation: Int, others: [Pattern], laps: Int) {
-  require 0 <= length <= voice.cells.size, laps >= 0
+proof fn cost_is_bounded(
+  voice: Pattern,
+  length: Int,
+  rotation: Int,
+  others: [Pattern],
+  rounds: Int,
+) {
+  require 0 <= length <= voice.cells.size, rounds >= 0
   decreases length
-  claim 0 <= cost_of_hits(voice, length, rotation, others, laps) <= length * (others.size * laps)
+  claim 0
+    <= cost_of_hits(voice, length, rotation, others, rounds)
+    <= length * (others.size * rounds)
 
-  if length > 0 { cost_is_bounded(voice, length - 1, rotation, others, laps) }
+  if length > 0 { cost_is_bounded(voice, length - 1, rotation, others, rounds) }
 }
 
 // Even the most voices that a list can hold, clashing on every step, fit in an i128.
@@ -24,8 +32,8 @@ proof fn cost_fits(voice: Pattern, length: Int, rotation: Int, others: [Pattern]
     <= cost_of_hits(voice, length, rotation, others, span / voice.cells.size)
     <= i128.max_value()
 
-  laps = span / voice.cells.size
-  cost_is_bounded(voice, length, rotation, others, laps)
+  rounds = span / voice.cells.size
+  cost_is_bounded(voice, length, rotation, others, rounds)
 }
 
 proof fn clashes_only_grow(voices: [Pattern], count: Int, span: Int) {

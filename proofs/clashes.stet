@@ -3,8 +3,8 @@
 
 part of evenbeats
 
-spec fn cost_of_step(others: [Pattern], step: Int, stride: Int, laps: Int) -> Int {
-  others.sum(other => meetings(other, step, stride, laps))
+spec fn cost_of_step(others: [Pattern], step: Int, stride: Int, rounds: Int) -> Int {
+  others.sum(other => meetings(other, step, stride, rounds))
 }
 
 // These are the costs of each step, for a voice that has so many.
@@ -20,13 +20,13 @@ spec fn cost_of_hits(
   length: Int,
   rotation: Int,
   others: [Pattern],
-  laps: Int,
+  rounds: Int,
 ) -> Int {
   decreases max(length, 0)
 
   if length <= 0 or length > voice.cells.size { return 0 }
-  cost = cost_of_step(others, length - 1 + rotation, voice.cells.size, laps)
-  cost_of_hits(voice, length - 1, rotation, others, laps)
+  cost = cost_of_step(others, length - 1 + rotation, voice.cells.size, rounds)
+  cost_of_hits(voice, length - 1, rotation, others, rounds)
     + if voice.cells[length - 1] { cost } else { 0 }
 }
 
@@ -90,39 +90,39 @@ proof fn clashes_are_overlap(
   }
 }
 
-// Going through the steps in order is the same as going through each cell's laps in turn.
-proof fn overlap_is_cost(voice: Pattern, rotation: Int, other: Pattern, laps: Int) {
-  require laps >= 0
-  decreases laps
-  claim overlap(voice, rotation, other, rotation, laps * voice.cells.size)
-    == cost_of_hits(voice, voice.cells.size, rotation, [other], laps)
+// Going through the steps in order is the same as going through each cell's rounds in turn.
+proof fn overlap_is_cost(voice: Pattern, rotation: Int, other: Pattern, rounds: Int) {
+  require rounds >= 0
+  decreases rounds
+  claim overlap(voice, rotation, other, rotation, rounds * voice.cells.size)
+    == cost_of_hits(voice, voice.cells.size, rotation, [other], rounds)
 
   steps = voice.cells.size
-  if laps > 0 {
-    overlap_is_cost(voice, rotation, other, laps - 1)
-    overlaps_join(voice, rotation, other, rotation, (laps - 1) * steps, steps)
-    lap_adds_cost(voice, steps, rotation, other, laps - 1)
+  if rounds > 0 {
+    overlap_is_cost(voice, rotation, other, rounds - 1)
+    overlaps_join(voice, rotation, other, rotation, (rounds - 1) * steps, steps)
+    round_adds_cost(voice, steps, rotation, other, rounds - 1)
   }
 }
 
-proof fn lap_adds_cost(voice: Pattern, length: Int, rotation: Int, other: Pattern, laps: Int) {
-  require 0 <= length <= voice.cells.size, laps >= 0
+proof fn round_adds_cost(voice: Pattern, length: Int, rotation: Int, other: Pattern, rounds: Int) {
+  require 0 <= length <= voice.cells.size, rounds >= 0
   decreases length
-  claim cost_of_hits(voice, length, rotation, [other], laps + 1)
-    == cost_of_hits(voice, length, rotation, [other], laps)
-      + overlap(voice, rotation, other, rotation + laps * voice.cells.size, length)
+  claim cost_of_hits(voice, length, rotation, [other], rounds + 1)
+    == cost_of_hits(voice, length, rotation, [other], rounds)
+      + overlap(voice, rotation, other, rotation + rounds * voice.cells.size, length)
 
-  if length > 0 { lap_adds_cost(voice, length - 1, rotation, other, laps) }
+  if length > 0 { round_adds_cost(voice, length - 1, rotation, other, rounds) }
 }
 
-proof fn costs_join(voice: Pattern, length: Int, rotation: Int, others: [Pattern], laps: Int) {
+proof fn costs_join(voice: Pattern, length: Int, rotation: Int, others: [Pattern], rounds: Int) {
   require others.size > 0
   decreases max(length, 0)
-  claim cost_of_hits(voice, length, rotation, others, laps)
-    == cost_of_hits(voice, length, rotation, others[..others.size - 1], laps)
-      + cost_of_hits(voice, length, rotation, [others[others.size - 1]], laps)
+  claim cost_of_hits(voice, length, rotation, others, rounds)
+    == cost_of_hits(voice, length, rotation, others[..others.size - 1], rounds)
+      + cost_of_hits(voice, length, rotation, [others[others.size - 1]], rounds)
 
-  if length > 0 { costs_join(voice, length - 1, rotation, others, laps) }
+  if length > 0 { costs_join(voice, length - 1, rotation, others, rounds) }
 }
 
 proof fn costs_add_up(
@@ -138,13 +138,13 @@ proof fn costs_add_up(
   claim clashes_with(rotated, others, span)
     == cost_of_hits(voice, voice.cells.size, rotation, others, span / voice.cells.size)
 
-  laps = span / voice.cells.size
+  rounds = span / voice.cells.size
   if others.last() is some(last) {
     costs_add_up(voice, rotation, rotated, others[..others.size - 1], span)
-    costs_join(voice, voice.cells.size, rotation, others, laps)
+    costs_join(voice, voice.cells.size, rotation, others, rounds)
     clashes_are_overlap(voice, rotation, rotated, last, span)
     overlap_slides(voice, rotation, last, rotation, span)
-    overlap_is_cost(voice, rotation, last, laps)
+    overlap_is_cost(voice, rotation, last, rounds)
   }
 }
 

@@ -8,11 +8,11 @@ proof fn cost_repeats(others: [Pattern], step: Int, stride: Int, span: Int) {
   claim cost_of_step(others, step + stride, stride, span / stride)
     == cost_of_step(others, step, stride, span / stride)
 
-  laps = span / stride
+  rounds = span / stride
   prove every other in others {
-    meetings(other, step + stride, stride, laps) == meetings(other, step, stride, laps)
+    meetings(other, step + stride, stride, rounds) == meetings(other, step, stride, rounds)
   } by {
-    meetings_slide(other, step, stride, laps, 1)
+    meetings_slide(other, step, stride, rounds, 1)
   }
 }
 
@@ -35,18 +35,18 @@ proof fn total_repeats(
   length: Int,
   rotation: Int,
   others: [Pattern],
-  laps: Int,
+  rounds: Int,
   costs: [i128],
   period: Int,
 ) {
   require repeats_every(costs, period), rotation >= 0, length + rotation <= costs.size
-  require every step, cost in costs { cost == cost_of_step(others, step, voice.cells.size, laps) }
+  require every step, cost in costs { cost == cost_of_step(others, step, voice.cells.size, rounds) }
   decreases max(length, 0)
-  claim cost_of_hits(voice, length, rotation, others, laps)
-    == cost_of_hits(voice, length, rotation % period, others, laps)
+  claim cost_of_hits(voice, length, rotation, others, rounds)
+    == cost_of_hits(voice, length, rotation % period, others, rounds)
 
   if length > 0 {
-    total_repeats(voice, length - 1, rotation, others, laps, costs, period)
+    total_repeats(voice, length - 1, rotation, others, rounds, costs, period)
     cost_skips_periods(costs, period, length - 1, rotation)
   }
 }
