@@ -2,8 +2,7 @@
 //
 // A choice drifts the same wherever its cycle is taken to start. So each is looked at from its
 // *anchor*, which is a hit with the smallest offset. With steps and hits counted from there, no hit
-// comes before its exact time, and the drift is how late the latest one is. Offsets and drifts are
-// multiplied by the number of hits, to keep them whole.
+// comes before its exact time, and the drift is how late the latest one is.
 
 part of evenbeats
 
@@ -93,50 +92,4 @@ fn least_drift(lap: [Int], due: [Int]) -> i128? {
 
   proof tour_is_found(found, lap, drift)
   drift
-}
-
-// At least one step of the cycle, with each after the one before.
-pub spec fn is_rising(choice: [Int], steps: Int) -> Bool {
-  choice.size > 0 and every hit, step in choice {
-    0 <= step < steps and every earlier in 0..hit { choice[earlier] < step }
-  }
-}
-
-// How far a hit is after its exact time, multiplied by the number of hits.
-pub spec fn offset(choice: [Int], hit: Int, steps: Int) -> Int {
-  require 0 <= hit < choice.size
-
-  choice[hit] * choice.size - hit * steps
-}
-
-// The largest offset minus the smallest.
-pub spec fn drift_of(choice: [Int], steps: Int) -> Int {
-  require choice.size > 0
-
-  offset(choice, latest_hit(choice, choice.size, steps), steps)
-    - offset(choice, earliest_hit(choice, choice.size, steps), steps)
-}
-
-// Of the first `count` hits, one with the largest offset.
-pub spec fn latest_hit(choice: [Int], count: Int, steps: Int) -> Int {
-  require 0 < count <= choice.size
-  decreases count
-  claim 0 <= result < count
-  claim every hit in 0..count { offset(choice, hit, steps) <= offset(choice, result, steps) }
-
-  if count == 1 { return 0 }
-  rival = latest_hit(choice, count - 1, steps)
-  if offset(choice, count - 1, steps) > offset(choice, rival, steps) { count - 1 } else { rival }
-}
-
-// Of the first `count` hits, one with the smallest offset.
-pub spec fn earliest_hit(choice: [Int], count: Int, steps: Int) -> Int {
-  require 0 < count <= choice.size
-  decreases count
-  claim 0 <= result < count
-  claim every hit in 0..count { offset(choice, hit, steps) >= offset(choice, result, steps) }
-
-  if count == 1 { return 0 }
-  rival = earliest_hit(choice, count - 1, steps)
-  if offset(choice, count - 1, steps) < offset(choice, rival, steps) { count - 1 } else { rival }
 }

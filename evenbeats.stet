@@ -6,7 +6,7 @@
 pub module
 
 part rhythm, pattern, accents, interlock, clashes, rotations, recognition
-part placing, landing, clearance, basic, drift, routes
+part placing, landing, ranking, clearance, basic, drift, routes
 part proofs/cycles
 part proofs/rhythm
 part proofs/pattern

@@ -221,10 +221,3 @@ pub spec fn cannot_land(
     }
   }
 }
-
-// How far each hit is after step `start`, in order round the cycle from there.
-pub spec fn counted_from(choice: [Int], start: Int, steps: Int) -> [Int] {
-  claim result.size == choice.size
-
-  moved(choice, steps - start, steps)
-}

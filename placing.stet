@@ -152,10 +152,6 @@ pub spec fn are_placed(
     }
 }
 
-// Between choices that drift equally, whether the least squares or the earliest first hit counts
-// for more.
-type Priority = squares | first_hit
-
 // Returns the steps that the hits go on, in order.
 fn best_choice(hits: Int, free: Pattern, priority: Priority) -> List<Int> {
   proved require 0 < hits <= free.hit_count()
@@ -301,58 +297,4 @@ pub spec fn Rhythm.is_free_of(self, others: [Pattern], clearance: Int) -> Bool {
   every step in 0..@steps {
     if @sounds(step) { is_free(step, @steps, others, clearance) }
   }
-}
-
-// These are that many free steps, in order.
-pub spec fn is_choice(
-  choice: [Int],
-  hits: Int,
-  steps: Int,
-  others: [Pattern],
-  clearance: Int,
-) -> Bool {
-  choice.size == hits
-    and is_rising(choice, steps)
-    and every step in choice { is_free(step, steps, others, clearance) }
-}
-
-// The choice drifts less than its rival, or as much but is smoother.
-pub spec fn is_better(choice: [Int], rival: [Int], steps: Int) -> Bool {
-  require choice.size > 0 and rival.size > 0
-
-  drift_of(choice, steps) < drift_of(rival, steps)
-    or (drift_of(choice, steps) == drift_of(rival, steps) and is_smoother(choice, rival, steps))
-}
-
-// The steps that its hits are on, in order.
-pub spec fn Pattern.hit_steps(self) -> [Int] {
-  range_list(0, @cells.size).filter(step => @cells[step])
-}
-
-// The choice has the smaller sum of squares, or else the earlier first hit, or else the later hit
-// where the two first differ.
-pub spec fn is_smoother(choice: [Int], rival: [Int], steps: Int) -> Bool {
-  require choice.size > 0 and rival.size > 0
-
-  squares = squares_of(choice, steps)
-  rival_squares = squares_of(rival, steps)
-  if squares != rival_squares { return squares < rival_squares }
-  choice[0] < rival[0] or (choice[0] == rival[0] and choice > rival)
-}
-
-// What `is_better` says, for either priority.
-spec fn outranks(choice: [Int], rival: [Int], steps: Int, priority: Priority) -> Bool {
-  require choice.size > 0 and rival.size > 0
-
-  drift_of(choice, steps) < drift_of(rival, steps)
-    or (drift_of(choice, steps) == drift_of(rival, steps)
-      and wins_tie(choice, rival, steps, priority))
-}
-
-// What `is_smoother` says, for either priority.
-spec fn wins_tie(choice: [Int], rival: [Int], steps: Int, priority: Priority) -> Bool {
-  require choice.size > 0 and rival.size > 0
-
-  if priority == :first_hit and choice[0] != rival[0] { return choice[0] < rival[0] }
-  is_smoother(choice, rival, steps)
 }

@@ -186,23 +186,3 @@ fn Route.beats(self, rival: Route, priority: Priority) -> Bool {
   if @entry.step != rival.entry.step { return @entry.step < rival.entry.step }
   @entry.hit > rival.entry.hit
 }
-
-// The sum of the squared distances from each hit to the next, and from the last round to the first.
-pub spec fn squares_of(choice: [Int], steps: Int) -> Int { squares_from(choice, 0, steps) }
-
-pub spec fn squares_from(choice: [Int], hit: Int, steps: Int) -> Int {
-  require 0 <= hit <= choice.size
-  decreases choice.size - hit
-
-  if hit == choice.size { return 0 }
-  square(step_of(choice, hit + 1, steps) - choice[hit]) + squares_from(choice, hit + 1, steps)
-}
-
-// The step that a hit is on. The one after the last is the first again, a cycle later.
-pub spec fn step_of(choice: [Int], hit: Int, steps: Int) -> Int {
-  require 0 <= hit <= choice.size and choice.size > 0
-
-  if hit < choice.size { choice[hit] } else { choice[0] + steps }
-}
-
-pub spec fn square(number: Int) -> Int { number * number }

@@ -2,22 +2,6 @@
 
 part of evenbeats
 
-// How many of the hits come before this step.
-spec fn hits_before(choice: [Int], end: Int) -> Int {
-  claim 0 <= result <= choice.size
-
-  choice.find_where(step => step >= end) else choice.size
-}
-
-// What `moved_later` returns.
-spec fn moved(choice: [Int], distance: Int, steps: Int) -> [Int] {
-  claim result.size == choice.size
-
-  split = hits_before(choice, steps - distance)
-  choice[split..].map(step => step + distance - steps)
-    + choice[..split].map(step => step + distance)
-}
-
 // Which hit of a choice this one was, before the hits from `split` on came round to the front.
 spec fn source(hit: Int, split: Int, hits: Int) -> Int {
   if hit + split < hits { hit + split } else { hit + split - hits }
