@@ -6,7 +6,7 @@
 pub module
 
 part rhythm, pattern, accents, interlock, clashes, rotations, recognition
-part placing, landing, ranking, clearance, basic, drift, routes
+part placing, landing, ranking, choices, clearance, anchors, basic, drift, routes
 part proofs/cycles
 part proofs/rhythm
 part proofs/pattern
@@ -21,9 +21,9 @@ part proofs/clearance
 part proofs/drift
 part proofs/routes
 part proofs/halving
-part proofs/moves
+part proofs/choices
+part proofs/tours
 part proofs/anchors
-part proofs/placing
 part proofs/basic
 part proofs/delays
 part proofs/landing

@@ -79,7 +79,7 @@ pub fn land_voice(
 
   free = one_repeat.repeated_to(steps)
   proof room_is_counted(free, steps, others, clearance)
-  choice = best_choice_from(start, hits, free)
+  choice = best_landing(start, hits, free)
   if not choice.has(start) { fail CannotLand { landing } }
 
   voice = pattern_of(choice, steps)
@@ -100,7 +100,7 @@ pub fn land_voice(
 
 // Searches the cycle from step `start`, so that of the choices that drift least, any that have a
 // hit there come first.
-fn best_choice_from(start: Int, hits: Int, free: Pattern) -> List<Int> {
+fn best_landing(start: Int, hits: Int, free: Pattern) -> List<Int> {
   proved require 0 < hits <= free.hit_count() and 0 <= start < free.cells.size
   claim free.offers(result, hits)
   claim every rival: [Int] {

@@ -1,304 +1,273 @@
-// Shows that the smoothest tour from an anchor is the best of the choices that have that anchor.
+// Shows that the anchors which are searched are enough to find the best of all choices.
 
 part of evenbeats
 
-// The choice has this many steps, which are all hits of this pattern of free steps.
-spec fn Pattern.offers(self, choice: [Int], hits: Int) -> Bool {
-  choice.size == hits and is_rising(choice, @cells.size) and every step in choice { @cells[step] }
+spec fn Pattern.has_waits(self, waits: [Int]) -> Bool {
+  waits.size == 2 * @cells.size and every step, wait in waits { (wait == 0) == @sounds(step) }
 }
 
-spec fn Pattern.has_lap(self, lap: [Int], anchor: Int) -> Bool {
-  lap.size == @cells.size
-    and 0 <= anchor < lap.size
-    and every step, wait in lap { (wait == 0) == @sounds(anchor + step) }
+spec fn Pattern.has_candidate(self, candidate: Candidate, hits: Int, drift: Int) -> Bool {
+  @offers(candidate.choice, hits)
+    and drift_of(candidate.choice, @cells.size) <= drift
+    and candidate.squares == squares_of(candidate.choice, @cells.size)
 }
 
-// No offset is below this hit's, or more than `drift` above it.
-spec fn is_anchored(choice: [Int], hit: Int, steps: Int, drift: Int) -> Bool {
-  0 <= hit < choice.size and every other in 0..choice.size {
-    0 <= offset(choice, other, steps) - offset(choice, hit, steps) <= drift
+spec fn Pattern.has_drifts(self, drifts: [i128?], waits: [Int], hits: Int) -> Bool {
+  drifts.size == @cells.size and @has_waits(waits) and every anchor, drift in drifts {
+    is_least_drift(drift, waits[anchor..anchor + @cells.size], hits)
   }
 }
 
-spec fn seen_from(choice: [Int], hit: Int, steps: Int) -> [Int] {
-  require 0 <= hit < choice.size
-
-  moved(choice, steps - choice[hit], steps)
+spec fn is_least_of(drifts: [i128?], least: Int) -> Bool {
+  (any drift in drifts { drift is some(amount) and amount == least }) and every drift in drifts {
+    if drift is some(amount) { amount >= least }
+  }
 }
 
-// No choice with this anchor, and no more than this drift, wins a tie with `best`.
-spec fn Pattern.has_none_smoother(
-  self,
-  best: [Int],
-  anchor: Int,
-  drift: Int,
-  priority: Priority,
-) -> Bool {
+spec fn is_searched(anchor: Int, drifts: [i128?], waits: [Int], hits: Int, least: Int) -> Bool {
+  0 <= anchor < drifts.size
+    and drifts[anchor] is some(amount)
+    and amount == least
+    and not can_move_on(anchor, waits, hits, least)
+}
+
+// The next free step is within the drift of this anchor, and before the next hit is due.
+spec fn can_move_on(anchor: Int, waits: [Int], hits: Int, drift: Int) -> Bool {
+  0 <= anchor < waits.size - 1 and {
+    distance = waits[anchor + 1] + 1
+    is_short_move(distance, hits, waits.size / 2, drift) and waits.get(anchor + distance) == 0
+  }
+}
+
+spec fn is_short_move(distance: Int, hits: Int, steps: Int, drift: Int) -> Bool {
+  distance > 0 and distance * hits <= drift and distance * hits < steps
+}
+
+spec fn Pattern.has_none_below(self, least: Int, hits: Int) -> Bool {
   opaque
 
-  every rival: [Int] {
-    every hit in 0..rival.size {
-      if @offers(rival, best.size)
-          and rival[hit] == anchor
-          and is_anchored(rival, hit, @cells.size, drift) {
-        not wins_tie(rival, best, @cells.size, priority)
-      }
+  every choice: [Int] {
+    if @offers(choice, hits) { drift_of(choice, @cells.size) >= least }
+  }
+}
+
+proof fn anchor_drifts_no_more(
+  free: Pattern,
+  drifts: [i128?],
+  waits: [Int],
+  choice: [Int],
+  hit: Int,
+) {
+  spec steps = free.cells.size
+
+  require free.offers(choice, choice.size), free.has_drifts(drifts, waits, choice.size)
+  require is_anchored(choice, hit, steps, drift_of(choice, steps))
+
+  claim drifts[choice[hit]] is some(amount) and amount <= drift_of(choice, steps)
+
+  lap = waits[choice[hit]..choice[hit] + steps]
+  choice_is_a_tour(free, lap, choice, hit, drift_of(choice, steps))
+  moving_keeps_shape(choice, steps - choice[hit], steps)
+  prove is_least_drift(drifts[choice[hit]], lap, choice.size)
+  prove is_tour(seen_from(choice, hit, steps), lap, choice.size)
+}
+
+proof fn some_anchor_has_a_drift(free: Pattern, drifts: [i128?], waits: [Int], hits: Int) {
+  require 0 < hits <= free.hits(), free.has_drifts(drifts, waits, hits)
+  claim any drift in drifts { drift is not none }
+
+  hits_are_listed(free, free.cells.size)
+  choice = free.hit_steps()[..hits]
+  anchor_drifts_no_more(free, drifts, waits, choice, earliest_hit(choice, hits, free.cells.size))
+}
+
+// Moves each of a tour's anchors later by its own distance.
+spec fn nudged(tour: [Int], distances: [Int], steps: Int) -> [Int] {
+  require distances.size == tour.size
+
+  range_list(0, tour.size).map(hit => {
+    tour[hit] + if offset(tour, hit, steps) == 0 { distances[hit] } else { 0 }
+  })
+}
+
+proof fn nudging_drifts_less(tour: [Int], distances: [Int], lap: [Int], drift: Int) {
+  spec steps = lap.size
+  spec hits = tour.size
+
+  require is_tour_within(tour, lap, hits, drift), distances.size == hits
+  require every hit, distance in distances {
+    if offset(tour, hit, steps) == 0 { is_short_move(distance, hits, steps, drift) }
+  }
+
+  spec after = nudged(tour, distances, steps)
+  claim is_rising(after, steps) and drift_of(after, steps) < drift
+
+  // An anchor stops short of the next hit's exact time, and no hit is early.
+  prove every hit in 0..hits {
+    if offset(tour, hit, steps) == 0 {
+      after[hit] < steps and every later in hit + 1..hits { after[hit] < tour[later] }
     }
   }
+
+  prove every hit in 0..hits { 0 < offset(after, hit, steps) <= drift }
 }
 
-proof fn entry_follows_restart(tour: [Int], hit: Int, steps: Int, restart: Int) {
-  require is_rising(tour, steps), tour[0] == 0, 0 <= hit <= tour.size
-  decreases tour.size - hit
-
-  spec entry = max(hit, hits_before(tour, restart))
-  claim rank_from(tour, hit, steps, restart).entry_hit == entry
-  claim rank_from(tour, hit, steps, restart).entry_step == step_of(tour, entry, steps)
-
-  if hit < tour.size { entry_follows_restart(tour, hit + 1, steps, restart) }
-}
-
-proof fn choice_is_a_tour(free: Pattern, lap: [Int], choice: [Int], hit: Int, drift: Int) {
+// If each anchor of a choice could move on, a choice that drifts less would exist.
+proof fn some_anchor_is_stuck(free: Pattern, waits: [Int], choice: [Int], least: Int) {
   spec steps = free.cells.size
+  spec hits = choice.size
 
-  require free.offers(choice, choice.size), is_anchored(choice, hit, steps, drift)
-  require free.has_lap(lap, choice[hit])
+  require free.offers(choice, hits), free.has_none_below(least, hits)
+  require free.has_waits(waits), drift_of(choice, steps) == least
 
-  spec tour = seen_from(choice, hit, steps)
-  spec restart = steps - choice[hit]
-  claim is_moved(tour, choice, hit, restart, steps)
-  claim is_tour_within(tour, lap, choice.size, drift)
-  claim rank_from(tour, 0, steps, restart) == Rank {
-    squares: squares_of(choice, steps),
-    entry_step: choice[0] + restart,
-    entry_hit: choice.size - hit,
+  claim any hit, step in choice {
+    is_anchored(choice, hit, steps, least) and not can_move_on(step, waits, hits, least)
   }
 
-  moving_renumbers(choice, restart, steps)
-  prove every at, step in tour { lap[step] == 0 and 0 <= offset(tour, at, steps) <= drift } by {
-    moving_shifts_offsets(tour, choice, hit, restart, steps, at)
+  if every hit, step in choice {
+    if is_anchored(choice, hit, steps, least) { can_move_on(step, waits, hits, least) }
+  } {
+    first = earliest_hit(choice, hits, steps)
+    anchor = choice[first]
+    lap = waits[anchor..anchor + steps]
+    tour = seen_from(choice, first, steps)
+    choice_is_a_tour(free, lap, choice, first, least)
+    distances = range_list(0, hits).map(hit => waits[choice[source(hit, first, hits)] + 1] + 1)
+    prove every hit, distance in distances {
+      if offset(tour, hit, steps) == 0 {
+        is_short_move(distance, hits, steps, least) and free.sounds(anchor + tour[hit] + distance)
+      }
+    } by {
+      was = source(hit, first, hits)
+      moving_shifts_offsets(tour, choice, first, steps - anchor, steps, hit)
+      moving_shifts_offsets(tour, choice, first, steps - anchor, steps, 0)
+      position_repeats(choice[was] + distance, 1, steps)
+      prove is_anchored(choice, was, steps, least)
+      prove can_move_on(choice[was], waits, hits, least)
+    }
+
+    after = nudged(tour, distances, steps)
+    nudging_drifts_less(tour, distances, lap, least)
+    moved_steps_are_free(free, anchor, after)
+    moving_keeps_shape(after, anchor, steps)
+    none_is_below(free, moved(after, anchor, steps), least)
+  }
+}
+
+proof fn none_is_below(free: Pattern, choice: [Int], least: Int) {
+  require free.offers(choice, choice.size), free.has_none_below(least, choice.size)
+  claim drift_of(choice, free.cells.size) >= least
+
+  hits_have_room(choice, 0, free.cells.size)
+}
+
+proof fn some_anchor_is_searched(
+  free: Pattern,
+  drifts: [i128?],
+  waits: [Int],
+  least: Int,
+  choice: [Int],
+) {
+  spec steps = free.cells.size
+
+  require free.offers(choice, choice.size), free.has_drifts(drifts, waits, choice.size)
+  require is_least_of(drifts, least), free.has_none_below(least, choice.size)
+  require drift_of(choice, steps) <= least
+
+  claim any hit, step in choice {
+    is_anchored(choice, hit, steps, least) and is_searched(step, drifts, waits, choice.size, least)
   }
 
-  moving_keeps_shape(choice, restart, steps)
-  entry_follows_restart(tour, 0, steps, restart)
-}
-
-proof fn moved_steps_are_free(free: Pattern, anchor: Int, tour: [Int]) {
-  spec steps = free.cells.size
-
-  require is_rising(tour, steps),
-    0 <= anchor < steps,
-    every step in tour { free.sounds(anchor + step) }
-
-  claim free.offers(moved(tour, anchor, steps), tour.size)
-}
-
-proof fn tour_is_a_choice(free: Pattern, lap: [Int], anchor: Int, tour: [Int], drift: Int) {
-  require free.has_lap(lap, anchor), is_tour_within(tour, lap, tour.size, drift)
-
-  spec steps = free.cells.size
-  spec choice = moved(tour, anchor, steps)
-  spec hit = tour.size - hits_before(tour, steps - anchor)
-  claim free.offers(choice, tour.size) and is_anchored(choice, hit, steps, drift)
-  claim choice[hit] == anchor and seen_from(choice, hit, steps) == tour
-
-  split = tour.size - hit
-  moving_renumbers(tour, anchor, steps)
-  moved_steps_are_free(free, anchor, tour)
-  prove every at in 0..tour.size {
-    0 <= offset(choice, at, steps) - offset(choice, hit, steps) <= drift
+  none_is_below(free, choice, least)
+  some_anchor_is_stuck(free, waits, choice, least)
+  prove every hit, step in choice {
+    if is_anchored(choice, hit, steps, least) { drifts[step] is some(amount) and amount == least }
   } by {
-    moving_shifts_offsets(choice, tour, split, anchor, steps, at)
+    anchor_drifts_no_more(free, drifts, waits, choice, hit)
   }
 }
 
-// These take each hit from whichever choice has it later, or earlier.
-spec fn later_of(one: [Int], other: [Int]) -> [Int] {
-  require one.size == other.size
+proof fn least_is_least(free: Pattern, drifts: [i128?], waits: [Int], hits: Int, least: Int) {
+  require free.has_drifts(drifts, waits, hits), is_least_of(drifts, least)
+  claim free.has_none_below(least, hits)
+  claim any anchor in 0..drifts.size { is_searched(anchor, drifts, waits, hits, least) }
 
-  range_list(0, one.size).map(hit => max(one[hit], other[hit]))
-}
+  steps = free.cells.size
+  prove every choice: [Int] {
+    if free.offers(choice, hits) { drift_of(choice, steps) >= least }
+  } by {
+    anchor_drifts_no_more(free, drifts, waits, choice, earliest_hit(choice, hits, steps))
+  }
 
-spec fn earlier_of(one: [Int], other: [Int]) -> [Int] {
-  require one.size == other.size
-
-  range_list(0, one.size).map(hit => min(one[hit], other[hit]))
-}
-
-proof fn uncrossing_is_smoother(a: Int, next_a: Int, b: Int, next_b: Int) {
-  claim square(max(next_a, next_b) - max(a, b)) + square(min(next_a, next_b) - min(a, b))
-    <= square(next_a - a) + square(next_b - b)
-}
-
-proof fn uncrossing_adds_no_squares(one: [Int], other: [Int], hit: Int, steps: Int) {
-  require one.size == other.size, 0 <= hit <= one.size
-  decreases one.size - hit
-  claim squares_from(later_of(one, other), hit, steps)
-      + squares_from(earlier_of(one, other), hit, steps)
-    <= squares_from(one, hit, steps) + squares_from(other, hit, steps)
-
-  if hit < one.size {
-    uncrossing_adds_no_squares(one, other, hit + 1, steps)
-    next = step_of(one, hit + 1, steps)
-    other_next = step_of(other, hit + 1, steps)
-    uncrossing_is_smoother(one[hit], next, other[hit], other_next)
-    prove step_of(later_of(one, other), hit + 1, steps) == max(next, other_next)
-    prove step_of(earlier_of(one, other), hit + 1, steps) == min(next, other_next)
+  start = drifts.find_where(drift => drift is some(amount) and amount == least) else 0
+  lap = waits[start..start + steps]
+  prove every tour: [Int] {
+    if is_tour_within(tour, lap, hits, least) {
+      any anchor in 0..drifts.size { is_searched(anchor, drifts, waits, hits, least) }
+    }
+  } by {
+    tour_is_a_choice(free, lap, start, tour, least)
+    some_anchor_is_searched(free, drifts, waits, least, moved(tour, start, steps))
   }
 }
 
-proof fn uncrossing_keeps_anchors(
+proof fn the_smoother_covers_both(
   free: Pattern,
   one: [Int],
-  hit: Int,
   other: [Int],
-  other_hit: Int,
-  drift: Int,
-) {
-  spec steps = free.cells.size
-
-  require free.offers(one, one.size), free.offers(other, one.size)
-  require is_anchored(one, hit, steps, drift), is_anchored(other, other_hit, steps, drift)
-  require hit <= other_hit, one[hit] == other[other_hit]
-
-  spec later = later_of(one, other)
-  spec earlier = earlier_of(one, other)
-  claim free.offers(later, one.size) and free.offers(earlier, one.size)
-  claim later[hit] == one[hit] and earlier[other_hit] == one[hit]
-  claim is_anchored(later, hit, steps, drift) and is_anchored(earlier, other_hit, steps, drift)
-
-  prove offset(other, other_hit, steps) <= offset(one, hit, steps)
-  prove every at in 0..one.size {
-    offset(later, at, steps) == max(offset(one, at, steps), offset(other, at, steps))
-      and offset(earlier, at, steps) == min(offset(one, at, steps), offset(other, at, steps))
-  }
-
-  prove offset(later, hit, steps) == offset(one, hit, steps)
-  prove offset(earlier, other_hit, steps) == offset(other, other_hit, steps)
-}
-
-// What `is_smoothest` says about one rival, with steps and hits counted from step 0 again.
-proof fn choice_holds_off(
-  free: Pattern,
-  lap: [Int],
-  best: [Int],
-  hit: Int,
-  rival: [Int],
-  rival_hit: Int,
   drift: Int,
   priority: Priority,
 ) {
+  require one.size == other.size > 0
+
   spec steps = free.cells.size
-
-  require free.offers(best, best.size), free.offers(rival, best.size)
-  require is_anchored(best, hit, steps, drift), is_anchored(rival, rival_hit, steps, drift)
-  require free.has_lap(lap, best[hit]), rival[rival_hit] == best[hit]
-  require is_smoothest(
-    seen_from(best, hit, steps),
-    lap,
-    best.size,
-    drift,
-    steps - best[hit],
-    priority,
-  )
-
-  claim if priority == :first_hit { best[0] <= rival[0] }
-  claim if priority == :squares or best[0] == rival[0] {
-    squares_of(best, steps) <= squares_of(rival, steps)
-  }
-
-  claim if squares_of(best, steps) == squares_of(rival, steps) {
-    best[0] <= rival[0]
-      and (if best[0] == rival[0] { hit <= rival_hit })
-      and if best[0] == rival[0] and hit == rival_hit and is_never_earlier(rival, best) {
-        rival == best
+  claim every anchor in 0..steps {
+    if wins_tie(one, other, steps, priority) {
+      if free.has_none_smoother(other, anchor, drift, priority) {
+        free.has_none_smoother(one, anchor, drift, priority)
       }
-  }
-
-  choice_is_a_tour(free, lap, best, hit, drift)
-  choice_is_a_tour(free, lap, rival, rival_hit, drift)
-  tour = seen_from(best, hit, steps)
-  rival_tour = seen_from(rival, rival_hit, steps)
-  hits_have_room(rival_tour, 0, steps)
-  prove holds_off(tour, rival_tour, steps, steps - best[hit], priority)
-  if hit == rival_hit and is_never_earlier(rival, best) {
-    prove is_never_earlier(rival_tour, tour)
-    if rival_tour == tour {
-      prove every at in 0..best.size { rival[at] == best[at] } by {
-        seen = source(at, best.size - hit, best.size)
-        prove rival_tour[seen] == tour[seen]
+    } else {
+      if free.has_none_smoother(one, anchor, drift, priority) {
+        free.has_none_smoother(other, anchor, drift, priority)
       }
     }
   }
-}
 
-// If a rival ties on squares and the first hit, taking the later of each hit from the two ties as
-// well. That can't have moved any hit, so the rival has none that's later.
-proof fn rival_is_no_smoother(
-  free: Pattern,
-  lap: [Int],
-  best: [Int],
-  hit: Int,
-  rival: [Int],
-  rival_hit: Int,
-  drift: Int,
-  priority: Priority,
-) {
-  spec steps = free.cells.size
-
-  require free.offers(best, best.size), free.offers(rival, best.size)
-  require is_anchored(best, hit, steps, drift), is_anchored(rival, rival_hit, steps, drift)
-  require free.has_lap(lap, best[hit]), rival[rival_hit] == best[hit]
-  require is_smoothest(
-    seen_from(best, hit, steps),
-    lap,
-    best.size,
-    drift,
-    steps - best[hit],
-    priority,
-  )
-
-  claim not wins_tie(rival, best, steps, priority)
-
-  choice_holds_off(free, lap, best, hit, rival, rival_hit, drift, priority)
-  if squares_of(best, steps) == squares_of(rival, steps) and best[0] == rival[0] {
-    uncrossing_keeps_anchors(free, best, hit, rival, rival_hit, drift)
-    uncrossing_adds_no_squares(best, rival, 0, steps)
-    choice_holds_off(free, lap, best, hit, earlier_of(best, rival), rival_hit, drift, priority)
-    choice_holds_off(free, lap, best, hit, later_of(best, rival), hit, drift, priority)
-    prove later_of(best, rival) == best
-    prove is_never_earlier(best, rival)
-  }
-}
-
-proof fn smoothest_is_best(
-  free: Pattern,
-  lap: [Int],
-  anchor: Int,
-  drift: Int,
-  tour: [Int],
-  priority: Priority,
-) {
-  spec steps = free.cells.size
-  spec choice = moved(tour, anchor, steps)
-
-  require free.has_lap(lap, anchor),
-    is_smoothest(tour, lap, tour.size, drift, steps - anchor, priority)
-
-  claim free.offers(choice, tour.size) and drift_of(choice, steps) <= drift
-  claim free.has_none_smoother(choice, anchor, drift, priority)
-
-  tour_is_a_choice(free, lap, anchor, tour, drift)
-  hit = tour.size - hits_before(tour, steps - anchor)
   prove every rival: [Int] {
-    every rival_hit in 0..rival.size {
-      if free.offers(rival, tour.size)
-          and rival[rival_hit] == anchor
-          and is_anchored(rival, rival_hit, steps, drift) {
-        not wins_tie(rival, choice, steps, priority)
+    if rival.size > 0 {
+      if wins_tie(one, other, steps, priority) {
+        if wins_tie(rival, one, steps, priority) { wins_tie(rival, other, steps, priority) }
+      } else {
+        if wins_tie(rival, other, steps, priority) { wins_tie(rival, one, steps, priority) }
       }
     }
+  }
+}
+
+proof fn searched_anchors_are_enough(
+  free: Pattern,
+  drifts: [i128?],
+  waits: [Int],
+  least: Int,
+  best: [Int],
+  priority: Priority,
+) {
+  spec steps = free.cells.size
+
+  require free.offers(best, best.size), drift_of(best, steps) <= least
+  require free.has_drifts(drifts, waits, best.size)
+  require is_least_of(drifts, least), free.has_none_below(least, best.size)
+  require every anchor in 0..steps {
+    if is_searched(anchor, drifts, waits, best.size, least) {
+      free.has_none_smoother(best, anchor, least, priority)
+    }
+  }
+
+  claim every rival: [Int] {
+    if free.offers(rival, best.size) { not outranks(rival, best, steps, priority) }
   } by {
-    rival_is_no_smoother(free, lap, choice, hit, rival, rival_hit, drift, priority)
+    if drift_of(rival, steps) <= least {
+      some_anchor_is_searched(free, drifts, waits, least, rival)
+    }
   }
 }

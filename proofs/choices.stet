@@ -1,6 +1,46 @@
-// Shows that a choice has the same drift and squares wherever its cycle is taken to start.
+// Lemmas about choices. Most show that one has the same drift and squares wherever its cycle is
+// taken to start.
 
 part of evenbeats
+
+// The choice has this many steps, which are all hits of this pattern of free steps.
+spec fn Pattern.offers(self, choice: [Int], hits: Int) -> Bool {
+  choice.size == hits and is_rising(choice, @cells.size) and every step in choice { @cells[step] }
+}
+
+proof fn hits_have_room(tour: [Int], hit: Int, steps: Int) {
+  require is_rising(tour, steps), 0 <= hit < tour.size
+  decreases tour.size - hit
+  claim tour[hit] + tour.size - hit <= steps
+
+  if hit + 1 < tour.size { hits_have_room(tour, hit + 1, steps) }
+}
+
+proof fn hits_are_listed(pattern: Pattern, end: Int) {
+  require 0 <= end <= pattern.cells.size
+  decreases end
+
+  spec listed = range_list(0, end).filter(step => pattern.cells[step])
+  claim listed.size == pattern.cells[..end].count(cell => cell)
+  claim every hit, step in listed {
+    0 <= step < end and pattern.cells[step] and every earlier in 0..hit { listed[earlier] < step }
+  }
+
+  if end > 0 { hits_are_listed(pattern, end - 1) }
+}
+
+proof fn hits_are_the_choice(pattern: Pattern, choice: [Int]) {
+  require choice.is_empty() or is_rising(choice, pattern.cells.size)
+  require every step, cell in pattern.cells { cell == choice.has(step) }
+  claim pattern.hit_steps() == choice and pattern.hits() == choice.size
+
+  hits_are_listed(pattern, pattern.cells.size)
+  prove every step in choice { pattern.hit_steps().has(step) } by {
+    prove range_list(0, pattern.cells.size)[step] == step and pattern.cells[step]
+  }
+
+  same_members_sorted(pattern.hit_steps(), choice, (a, b) => a < b)
+}
 
 // Which hit of a choice this one was, before the hits from `split` on came round to the front.
 spec fn source(hit: Int, split: Int, hits: Int) -> Int {
@@ -86,4 +126,14 @@ proof fn moving_keeps_shape(choice: [Int], distance: Int, steps: Int) {
   split = hits_before(choice, steps - distance)
   moving_keeps_drift(after, choice, split, distance, steps)
   moving_renumbers_squares(after, choice, split, distance, steps, 0)
+}
+
+proof fn moved_steps_are_free(free: Pattern, anchor: Int, tour: [Int]) {
+  spec steps = free.cells.size
+
+  require is_rising(tour, steps),
+    0 <= anchor < steps,
+    every step in tour { free.sounds(anchor + step) }
+
+  claim free.offers(moved(tour, anchor, steps), tour.size)
 }
