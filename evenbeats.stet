@@ -25,7 +25,7 @@ part proofs/choices
 part proofs/tours
 part proofs/anchors
 part proofs/basic
-part proofs/delays
+part proofs/placing
 part proofs/landing
 
 // Why a request was refused.

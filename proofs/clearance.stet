@@ -124,19 +124,3 @@ proof fn room_is_counted(free: Pattern, steps: Int, others: [Pattern], clearance
 
   cycles_have_the_hits(free, steps / free.cells.size)
 }
-
-proof fn free_hits_stay_clear(voice: Pattern, other: Pattern, clearance: Int) {
-  spec steps = voice.cells.size
-
-  require every step, cell in voice.cells {
-    if cell { misses(other, step, steps, clearance) }
-  }
-
-  claim voice.stays_clear_of(other, clearance)
-
-  prove every step: Int {
-    if voice.sounds(step) { not other.comes_near(step, clearance) }
-  } by {
-    prove not other.comes_near(step.floor_mod(steps) + step.floor_div(steps) * steps, clearance)
-  }
-}
