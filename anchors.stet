@@ -64,7 +64,7 @@ fn best_from_anchor(
   priority: Priority,
 ) -> Candidate {
   proved require 0 <= anchor < free.cells.size and free.has_waits(waits)
-  proved require are_due(due, free.cells.size)
+  proved require is_delayed(due, 0, free.cells.size)
   proved require is_least_drift(drift, waits[anchor..anchor + free.cells.size], due.size)
   claim free.has_candidate(result, due.size, drift)
   claim free.has_none_smoother(result.choice, anchor, drift, priority)

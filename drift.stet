@@ -11,7 +11,6 @@ part of evenbeats
 fn due_steps(hits: Int, steps: Int, delay: Int = 0) -> List<Int> {
   proved require 0 < hits <= steps <= 1 << 48 and -hits < delay <= steps - hits
   claim result.size == hits and is_delayed(result, delay, steps)
-  claim if delay == 0 { are_due(result, steps) }
 
   List.filled_by(hits, hit => Int((i128(hit) * steps + delay + hits - 1) / hits))
 }
@@ -42,7 +41,7 @@ fn waits_for(free: Pattern) -> List<Int> {
 // Returns the least drift of the choices that are anchored at the start of this lap, or none if
 // there aren't any. Each hit takes the first step that it can, since waiting helps no later one.
 fn least_drift(lap: [Int], due: [Int]) -> i128? {
-  proved require are_waits(lap) and are_due(due, lap.size)
+  proved require are_waits(lap) and is_delayed(due, 0, lap.size)
   claim is_least_drift(result, lap, due.size)
 
   if lap[0] > 0 { return none }

@@ -18,7 +18,7 @@ data Entry { step: Int, hit: Int }
 // than `drift`. The voice's own cycle starts again on step `restart`. If the priority is the first
 // hit, only the choices whose first hit is earliest compete.
 fn smoothest(lap: [Int], due: [Int], drift: i128, restart: Int, priority: Priority) -> List<Int> {
-  proved require are_due(due, lap.size) and has_tour(lap, due.size, drift)
+  proved require is_delayed(due, 0, lap.size) and has_tour(lap, due.size, drift)
   proved require 0 <= drift <= 1 << 96 and 0 < restart <= lap.size
   claim is_smoothest(result, lap, due.size, drift, restart, priority)
 
@@ -65,7 +65,7 @@ fn routes_from(
 ) -> List<Route> {
   spec search = Search { lap, hits: due.size, drift, restart, priority }
 
-  proved require are_due(due, lap.size) and 0 <= hit < due.size and 0 <= drift <= 1 << 96
+  proved require is_delayed(due, 0, lap.size) and 0 <= hit < due.size and 0 <= drift <= 1 << 96
   proved require are_in_order(onward, lap.size) and have_entries(onward, restart)
   claim search.has_routes(result, hit, onward, lap.size)
 

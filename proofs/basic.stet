@@ -2,12 +2,6 @@
 
 part of evenbeats
 
-// Each hit is on the first step whose offset is at least the delay.
-spec fn is_delayed(choice: [Int], delay: Int, steps: Int) -> Bool {
-  is_rising(choice, steps)
-    and every hit in 0..choice.size { delay <= offset(choice, hit, steps) < delay + choice.size }
-}
-
 // The step's phase is less than `hits` after the delay.
 spec fn is_played(step: Int, delay: Int, hits: Int, steps: Int) -> Bool {
   require steps > 0

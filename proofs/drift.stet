@@ -2,11 +2,11 @@
 
 part of evenbeats
 
-// Each hit is on its exact time, or the first step after it.
-spec fn are_due(due: [Int], steps: Int) -> Bool {
-  0 < due.size <= steps and every hit, step in due {
-    0 <= step < steps and 0 <= offset(due, hit, steps) < due.size
-  }
+// Each hit is on the first step whose offset is at least the delay. With no delay, that's its
+// exact time, or the first step after it.
+spec fn is_delayed(choice: [Int], delay: Int, steps: Int) -> Bool {
+  is_rising(choice, steps)
+    and every hit in 0..choice.size { delay <= offset(choice, hit, steps) < delay + choice.size }
 }
 
 // A wait of 0 is a free step, and any other leads to the next one.
@@ -50,6 +50,6 @@ proof fn tour_is_found(tour: [Int], lap: [Int], drift: Int) {
 }
 
 proof fn due_is_earliest(due: [Int], tour: [Int], hit: Int, steps: Int) {
-  require are_due(due, steps), tour.size == due.size, 0 <= hit < due.size
+  require is_delayed(due, 0, steps), tour.size == due.size, 0 <= hit < due.size
   claim (offset(tour, hit, steps) >= 0) == (due[hit] <= tour[hit])
 }
