@@ -29,7 +29,7 @@ fn best_choice(hits: Int, free: Pattern, priority: Priority) -> List<Int> {
     invariant if best is some(kept) { free.has_candidate(kept, hits, least) }
     invariant every done in 0..anchor {
       if is_searched(done, drifts, waits, hits, least) {
-        best is some(kept) and free.has_none_smoother(kept.choice, done, least, priority)
+        best is some(kept) and free.has_none_outranking(kept.choice, done, least, priority)
       }
     }
 
@@ -43,7 +43,7 @@ fn best_choice(hits: Int, free: Pattern, priority: Priority) -> List<Int> {
 
     candidate = best_from_anchor(anchor, free, waits, due, least, priority)
     if best is some(rival) {
-      proof the_smoother_covers_both(free, candidate.choice, rival.choice, least, priority)
+      proof the_winner_covers_both(free, candidate.choice, rival.choice, least, priority)
     }
 
     if best is not some(rival) or candidate.beats(rival, priority) { best = candidate }
@@ -54,7 +54,7 @@ fn best_choice(hits: Int, free: Pattern, priority: Priority) -> List<Int> {
   winner.choice
 }
 
-// Returns the best of the choices that have this anchor, and drift no more than `drift`.
+// Returns the best of the choices that have this anchor and this drift, which is the least of all.
 fn best_from_anchor(
   anchor: Int,
   free: Pattern,
@@ -66,8 +66,9 @@ fn best_from_anchor(
   proved require 0 <= anchor < free.cells.size and free.has_waits(waits)
   proved require is_delayed(due, 0, free.cells.size)
   proved require is_least_drift(drift, waits[anchor..anchor + free.cells.size], due.size)
+  proved require free.has_none_below(drift, due.size)
   claim free.has_candidate(result, due.size, drift)
-  claim free.has_none_smoother(result.choice, anchor, drift, priority)
+  claim free.has_none_outranking(result.choice, anchor, drift, priority)
 
   steps = free.steps()
   lap = waits[anchor..anchor + steps]
@@ -79,6 +80,7 @@ fn best_from_anchor(
 
 data Candidate { squares: i128, choice: List<Int> }
 
+// What `outranks` says, for two choices that drift equally.
 fn Candidate.beats(self, rival: Candidate, priority: Priority) -> Bool {
   if priority == :first_hit and @choice[0] != rival.choice[0] {
     return @choice[0] < rival.choice[0]

@@ -51,24 +51,20 @@ pub spec fn is_smoother(choice: [Int], rival: [Int], steps: Int) -> Bool {
 }
 
 // Between choices that drift equally, whether the least squares or the earliest first hit counts
-// for more.
+// for more. Placing uses `:squares`. Landing uses `:first_hit`, on a cycle that's turned to start
+// on the landing step, so that a choice with a hit there wins even if its squares are larger.
 type Priority = squares | first_hit
 
-// What `is_better` says, for either priority.
+// The choice is better than its rival, unless the priority has their first hits decide.
 spec fn outranks(choice: [Int], rival: [Int], steps: Int, priority: Priority) -> Bool {
   require choice.size > 0 and rival.size > 0
 
-  drift_of(choice, steps) < drift_of(rival, steps)
-    or (drift_of(choice, steps) == drift_of(rival, steps)
-      and wins_tie(choice, rival, steps, priority))
-}
-
-// What `is_smoother` says, for either priority.
-spec fn wins_tie(choice: [Int], rival: [Int], steps: Int, priority: Priority) -> Bool {
-  require choice.size > 0 and rival.size > 0
-
-  if priority == :first_hit and choice[0] != rival[0] { return choice[0] < rival[0] }
-  is_smoother(choice, rival, steps)
+  drifts_equally = drift_of(choice, steps) == drift_of(rival, steps)
+  if priority == :first_hit and drifts_equally and choice[0] != rival[0] {
+    choice[0] < rival[0]
+  } else {
+    is_better(choice, rival, steps)
+  }
 }
 
 // The largest offset minus the smallest.

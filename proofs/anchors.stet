@@ -8,7 +8,7 @@ spec fn Pattern.has_waits(self, waits: [Int]) -> Bool {
 
 spec fn Pattern.has_candidate(self, candidate: Candidate, hits: Int, drift: Int) -> Bool {
   @offers(candidate.choice, hits)
-    and drift_of(candidate.choice, @cells.size) <= drift
+    and drift_of(candidate.choice, @cells.size) == drift
     and candidate.squares == squares_of(candidate.choice, @cells.size)
 }
 
@@ -211,7 +211,8 @@ proof fn least_is_least(free: Pattern, drifts: [i128?], waits: [Int], hits: Int,
   }
 }
 
-proof fn the_smoother_covers_both(
+// Whichever of two choices outranks the other is the best from each anchor that the other is.
+proof fn the_winner_covers_both(
   free: Pattern,
   one: [Int],
   other: [Int],
@@ -222,23 +223,23 @@ proof fn the_smoother_covers_both(
 
   spec steps = free.cells.size
   claim every anchor in 0..steps {
-    if wins_tie(one, other, steps, priority) {
-      if free.has_none_smoother(other, anchor, drift, priority) {
-        free.has_none_smoother(one, anchor, drift, priority)
+    if outranks(one, other, steps, priority) {
+      if free.has_none_outranking(other, anchor, drift, priority) {
+        free.has_none_outranking(one, anchor, drift, priority)
       }
     } else {
-      if free.has_none_smoother(one, anchor, drift, priority) {
-        free.has_none_smoother(other, anchor, drift, priority)
+      if free.has_none_outranking(one, anchor, drift, priority) {
+        free.has_none_outranking(other, anchor, drift, priority)
       }
     }
   }
 
   prove every rival: [Int] {
     if rival.size > 0 {
-      if wins_tie(one, other, steps, priority) {
-        if wins_tie(rival, one, steps, priority) { wins_tie(rival, other, steps, priority) }
+      if outranks(one, other, steps, priority) {
+        if outranks(rival, one, steps, priority) { outranks(rival, other, steps, priority) }
       } else {
-        if wins_tie(rival, other, steps, priority) { wins_tie(rival, one, steps, priority) }
+        if outranks(rival, other, steps, priority) { outranks(rival, one, steps, priority) }
       }
     }
   }
@@ -259,7 +260,7 @@ proof fn searched_anchors_are_enough(
   require is_least_of(drifts, least), free.has_none_below(least, best.size)
   require every anchor in 0..steps {
     if is_searched(anchor, drifts, waits, best.size, least) {
-      free.has_none_smoother(best, anchor, least, priority)
+      free.has_none_outranking(best, anchor, least, priority)
     }
   }
 

@@ -21,8 +21,8 @@ spec fn seen_from(choice: [Int], hit: Int, steps: Int) -> [Int] {
   moved(choice, steps - choice[hit], steps)
 }
 
-// No choice with this anchor, and no more than this drift, wins a tie with `best`.
-spec fn Pattern.has_none_smoother(
+// No choice with this anchor, and no more than this drift, outranks `best`.
+spec fn Pattern.has_none_outranking(
   self,
   best: [Int],
   anchor: Int,
@@ -36,7 +36,7 @@ spec fn Pattern.has_none_smoother(
       if @offers(rival, best.size)
           and rival[hit] == anchor
           and is_anchored(rival, hit, @cells.size, drift) {
-        not wins_tie(rival, best, @cells.size, priority)
+        not outranks(rival, best, @cells.size, priority)
       }
     }
   }
@@ -219,7 +219,7 @@ proof fn choice_holds_off(
 
 // If a rival ties on squares and the first hit, taking the later of each hit from the two ties as
 // well. That can't have moved any hit, so the rival has none that's later.
-proof fn rival_is_no_smoother(
+proof fn rival_does_not_outrank(
   free: Pattern,
   lap: [Int],
   best: [Int],
@@ -243,7 +243,9 @@ proof fn rival_is_no_smoother(
     priority,
   )
 
-  claim not wins_tie(rival, best, steps, priority)
+  require drift_of(best, steps) <= drift_of(rival, steps)
+
+  claim not outranks(rival, best, steps, priority)
 
   choice_holds_off(free, lap, best, hit, rival, rival_hit, drift, priority)
   if squares_of(best, steps) == squares_of(rival, steps) and best[0] == rival[0] {
@@ -267,23 +269,25 @@ proof fn smoothest_is_best(
   spec steps = free.cells.size
   spec choice = moved(tour, anchor, steps)
 
-  require free.has_lap(lap, anchor),
-    is_smoothest(tour, lap, tour.size, drift, steps - anchor, priority)
+  require free.has_lap(lap, anchor), free.has_none_below(drift, tour.size)
+  require is_smoothest(tour, lap, tour.size, drift, steps - anchor, priority)
 
-  claim free.offers(choice, tour.size) and drift_of(choice, steps) <= drift
-  claim free.has_none_smoother(choice, anchor, drift, priority)
+  claim free.offers(choice, tour.size) and drift_of(choice, steps) == drift
+  claim free.has_none_outranking(choice, anchor, drift, priority)
 
   tour_is_a_choice(free, lap, anchor, tour, drift)
+  none_is_below(free, choice, drift)
   hit = tour.size - hits_before(tour, steps - anchor)
   prove every rival: [Int] {
     every rival_hit in 0..rival.size {
       if free.offers(rival, tour.size)
           and rival[rival_hit] == anchor
           and is_anchored(rival, rival_hit, steps, drift) {
-        not wins_tie(rival, choice, steps, priority)
+        not outranks(rival, choice, steps, priority)
       }
     }
   } by {
-    rival_is_no_smoother(free, lap, choice, hit, rival, rival_hit, drift, priority)
+    none_is_below(free, rival, drift)
+    rival_does_not_outrank(free, lap, choice, hit, rival, rival_hit, drift, priority)
   }
 }
