@@ -47,18 +47,7 @@ pub fn place_voice(hits: Int, steps: Int, others: [Pattern], clearance: Int = 0)
   proof room_is_counted(free, steps, others, clearance)
   choice = if hits == 0 { List<Int>() } else { best_choice(hits, free, :squares) }
   voice = pattern_of(choice, steps)
-  prove every other in others { voice.stays_clear_of(other, clearance) } by {
-    free_hits_stay_clear(voice, other, clearance)
-  }
-
-  prove every rhythm: Rhythm {
-    if rhythm.hits == hits and rhythm.steps == steps and rhythm.is_free_of(others, clearance) {
-      any basic: Rhythm { basic.plays(voice) }
-    }
-  } by {
-    best_is_basic(free, rhythm, choice, voice)
-  }
-
+  proof voice_is_clear_and_even(voice, choice, free, others, clearance)
   voice
 }
 

@@ -91,3 +91,32 @@ proof fn best_is_basic(free: Pattern, fitting: Rhythm, best: [Int], voice: Patte
     }
   }
 }
+
+// What placing and landing both claim of the voice that they make from a choice that drifts least.
+proof fn voice_is_clear_and_even(
+  voice: Pattern,
+  choice: [Int],
+  free: Pattern,
+  others: [Pattern],
+  clearance: Int,
+) {
+  spec steps = free.cells.size
+  spec hits = choice.size
+
+  require every step, cell in free.cells { cell == is_free(step, steps, others, clearance) }
+  require voice.cells.size == steps, every step, cell in voice.cells { cell == choice.has(step) }
+  require hits == 0
+    or (free.offers(choice, hits) and free.has_none_below(drift_of(choice, steps), hits))
+
+  claim every other in others { voice.stays_clear_of(other, clearance) } by {
+    free_hits_stay_clear(voice, other, clearance)
+  }
+
+  claim every rhythm: Rhythm {
+    if rhythm.hits == hits and rhythm.steps == steps and rhythm.is_free_of(others, clearance) {
+      any basic: Rhythm { basic.plays(voice) }
+    }
+  } by {
+    best_is_basic(free, rhythm, choice, voice)
+  }
+}
