@@ -6,7 +6,7 @@
 pub module
 
 part rhythm, pattern, accents, interlock, clashes, rotations, recognition
-part placing, landing, ranking, choices, clearance, anchors, basic, drift, routes
+part placing, landing, lists, ranking, choices, clearance, anchors, basic, drift, routes
 part proofs/cycles
 part proofs/rhythm
 part proofs/pattern

@@ -63,84 +63,6 @@ fn checked_free_steps(hits: Int, steps: Int, others: [Pattern], clearance: Int) 
   free
 }
 
-// The size of a voice that's yet to be placed.
-pub data Counts { hits: Int, steps: Int }
-
-// Returns a voice for each of the counts. Each is placed around the others and the voices before
-// it, which never move to make room for it.
-pub fn place_voices(counts: [Counts], others: [Pattern], clearance: Int = 0) -> List<Pattern>
-    fails Problem {
-  claim if clearance < 0 { fails :negative_clearance }
-
-  // Each voice is what `place_voice` gives, around the others and those before it.
-  claim if succeeds {
-    result.size == counts.size and are_placed(result, counts, others, clearance)
-  }
-
-  claim if succeeds {
-    every index, voice in result {
-      voice.hits() == counts[index].hits
-        and voice.steps() == counts[index].steps
-        and (every other in others { voice.stays_clear_of(other, clearance) })
-        and every earlier in 0..index { voice.stays_clear_of(result[earlier], clearance) }
-    }
-  }
-
-  // Any other refusal is of the first voice that can't be placed, with the room that was left.
-  claim if clearance >= 0 and fails {
-    any earlier: [Pattern] {
-      earlier.size < counts.size and are_placed(earlier, counts, others, clearance) and {
-        wanted = counts[earlier.size]
-        room = room_for(wanted.steps, others + earlier, clearance)
-        if wanted.steps < 1 {
-          fails :no_steps
-        } else {
-          not (0 <= wanted.hits <= room)
-            and fails :does_not_fit(asked)
-            and asked.hits == wanted.hits
-            and asked.room == room
-        }
-      }
-    }
-  }
-
-  claim terminates
-  claim never panics
-
-  if clearance < 0 { fail :negative_clearance }
-
-  var voices = List<Pattern>(), taken = copy others
-  for index, wanted in counts {
-    invariant voices.size == index and taken == others + voices
-    invariant are_placed(voices, counts, others, clearance)
-
-    voice = place_voice(wanted.hits, wanted.steps, taken, clearance)
-    taken.push(voice)
-    voices.push(voice)
-  }
-
-  voices
-}
-
-// These are the voices for the first of the counts.
-pub spec fn are_placed(
-  voices: [Pattern],
-  counts: [Counts],
-  others: [Pattern],
-  clearance: Int,
-) -> Bool {
-  voices.size <= counts.size
-    and others.size + voices.size <= Size.max_items()
-    and every index, voice in voices {
-      place_voice(
-        counts[index].hits,
-        counts[index].steps,
-        others + voices[..index],
-        clearance,
-      ) returns placed and voice == placed
-    }
-}
-
 // The number of free steps.
 pub spec fn room_for(steps: Int, others: [Pattern], clearance: Int) -> Int {
   range_list(0, steps).count(step => is_free(step, steps, others, clearance))
