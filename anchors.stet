@@ -72,8 +72,9 @@ fn best_from_anchor(
 
   steps = free.steps()
   lap = waits[anchor..anchor + steps]
-  tour = smoothest(lap, due, drift, steps - anchor, priority)
-  proof smoothest_is_best(free, lap, anchor, drift, tour, priority)
+  search = Search { lap, due, drift, restart: steps - anchor, priority }
+  tour = search.smoothest()
+  proof smoothest_is_best(free, search, anchor, tour)
   choice = moved_later(tour, anchor, steps)
   Candidate { squares: sum_of_squares(choice, steps), choice }
 }

@@ -73,7 +73,7 @@ test "the choice from an anchor is the smoothest that drifts so little, in every
             and model.drift(choice, steps) <= drift
         })
 
-        found = smoothest(lap, due, drift, steps, :squares)
+        found = Search { lap, due, drift, restart: steps, priority: :squares }.smoothest()
         expect allowed.has(found)
         expect allowed.all(choice => model.squares(choice, steps) >= model.squares(found, steps))
       }

@@ -9,53 +9,36 @@ spec fn have_entries(routes: [Route], restart: Int) -> Bool {
   }
 }
 
-spec fn are_rising(routes: [Route]) -> Bool {
-  every at, route in routes {
-    route.step >= 0 and every earlier in 0..at { routes[earlier].step < route.step }
-  }
-}
-
 // Both lists are in order, and each of the routes has an onward one after it.
-spec fn can_go_on(routes: [Route], onward: [Route], restart: Int) -> Bool {
-  are_rising(routes)
-    and are_rising(onward)
-    and have_entries(onward, restart)
-    and onward.size > 0
-    and (every rest in onward { rest.is_small() })
-    and every route in routes { route.step < onward[onward.size - 1].step }
+spec fn Stage.can_go_on(self, routes: [Route]) -> Bool {
+  are_in_order(routes)
+    and are_in_order(@onward)
+    and have_entries(@onward, @restart)
+    and @onward.size > 0
+    and (every rest in @onward { rest.is_small() })
+    and every route in routes { route.step < @onward[@onward.size - 1].step }
 }
 
 spec fn have_same_steps(routes: [Route], others: [Route]) -> Bool {
   routes.size == others.size and every at, route in routes { route.step == others[at].step }
 }
 
-// From a hit on `step`, it's better to go on by this route than by its rival.
-spec fn Route.serves_better(
-  self,
-  rival: Route,
-  hit: Int,
-  step: Int,
-  restart: Int,
-  priority: Priority,
-) -> Bool {
-  @rank()
-    .preceded(hit, step, @step, restart)
-    .beats(rival.rank().preceded(hit, step, rival.step, restart), priority)
+// From this step, it's better to go on by `rest` than by its rival.
+spec fn Stage.prefers(self, step: Int, rest: Route, rival: Route) -> Bool {
+  @rank_by(step, rest).beats(@rank_by(step, rival), @priority)
 }
 
 // An earlier step can't prefer the later route while a later step prefers the earlier one.
 proof fn routes_never_cross(
+  stage: Stage,
   step: Int,
   later_step: Int,
   rest: Route,
   later_rest: Route,
-  hit: Int,
-  restart: Int,
-  priority: Priority,
 ) {
-  require step < later_step < rest.step < later_rest.step, have_entries([rest, later_rest], restart)
-  claim rest.serves_better(later_rest, hit, step, restart, priority)
-    or later_rest.serves_better(rest, hit, later_step, restart, priority)
+  require step < later_step < rest.step < later_rest.step
+  require have_entries([rest, later_rest], stage.restart)
+  claim stage.prefers(step, rest, later_rest) or stage.prefers(later_step, later_rest, rest)
 
   // Two routes that cross have more squares than if they swapped their ends.
   prove square(rest.step - step) + square(later_rest.step - later_step)
@@ -63,85 +46,43 @@ proof fn routes_never_cross(
 }
 
 // From this step, each onward route before `first` loses to that one, as each after `last` does.
-spec fn is_bounded(
-  step: Int,
-  first: Int,
-  last: Int,
-  hit: Int,
-  onward: [Route],
-  restart: Int,
-  priority: Priority,
-) -> Bool {
-  0 <= first <= last < onward.size
-    and step < onward[last].step
+spec fn Stage.is_bounded(self, step: Int, first: Int, last: Int) -> Bool {
+  0 <= first <= last < @onward.size
+    and step < @onward[last].step
     and (every at in 0..first {
-      if step < onward[at].step {
-        onward[first].serves_better(onward[at], hit, step, restart, priority)
-      }
+      if step < @onward[at].step { @prefers(step, @onward[first], @onward[at]) }
     })
-    and every at in last + 1..onward.size {
-      onward[last].serves_better(onward[at], hit, step, restart, priority)
-    }
+    and every at in last + 1..@onward.size { @prefers(step, @onward[last], @onward[at]) }
 }
 
-proof fn neighbors_bound_the_best(
-  routes: [Route],
-  at: Int,
-  stride: Int,
-  first: Int,
-  last: Int,
-  hit: Int,
-  onward: [Route],
-  restart: Int,
-  priority: Priority,
-) {
-  require can_go_on(routes, onward, restart), 0 <= at < routes.size, stride > 0
-  require if at >= stride {
-    routes[at - stride].is_best_of(onward, 0, onward.size, hit, restart, priority)
-      and first == routes[at - stride].next
-  } else {
-    first == 0
-  }
+proof fn neighbors_bound_the_best(stage: Stage, routes: [Route], at: Int, stride: Int) {
+  require stage.can_go_on(routes), 0 <= at < routes.size, stride > 0
+  require if at >= stride { stage.is_best(routes[at - stride]) }
+  require if at + stride < routes.size { stage.is_best(routes[at + stride]) }
 
-  require if at + stride < routes.size {
-    routes[at + stride].is_best_of(onward, 0, onward.size, hit, restart, priority)
-      and last == routes[at + stride].next
-  } else {
-    last == onward.size - 1
-  }
-
-  claim is_bounded(routes[at].step, first, last, hit, onward, restart, priority)
+  spec onward = stage.onward
+  spec first = if at >= stride { routes[at - stride].next } else { 0 }
+  spec last = if at + stride < routes.size { routes[at + stride].next } else { onward.size - 1 }
+  claim stage.is_bounded(routes[at].step, first, last)
 
   step = routes[at].step
   prove every earlier in 0..first {
-    if step < onward[earlier].step {
-      onward[first].serves_better(onward[earlier], hit, step, restart, priority)
-    }
+    if step < onward[earlier].step { stage.prefers(step, onward[first], onward[earlier]) }
   } by {
-    before = routes[at - stride].step
-    routes_never_cross(before, step, onward[earlier], onward[first], hit, restart, priority)
+    routes_never_cross(stage, routes[at - stride].step, step, onward[earlier], onward[first])
   }
 
   prove every later in last + 1..onward.size {
-    onward[last].serves_better(onward[later], hit, step, restart, priority)
+    stage.prefers(step, onward[last], onward[later])
   } by {
-    after = routes[at + stride].step
-    routes_never_cross(step, after, onward[last], onward[later], hit, restart, priority)
+    routes_never_cross(stage, step, routes[at + stride].step, onward[last], onward[later])
   }
 }
 
-proof fn best_between_is_best(
-  route: Route,
-  first: Int,
-  last: Int,
-  hit: Int,
-  onward: [Route],
-  restart: Int,
-  priority: Priority,
-) {
-  require are_rising(onward), is_bounded(route.step, first, last, hit, onward, restart, priority)
-  require route.is_best_of(onward, first, last + 1, hit, restart, priority)
-  claim route.is_best_of(onward, 0, onward.size, hit, restart, priority)
+proof fn best_between_is_best(stage: Stage, route: Route, first: Int, last: Int) {
+  require are_in_order(stage.onward), stage.is_bounded(route.step, first, last)
+  require stage.is_best_between(route, first, last)
+  claim stage.is_best(route)
 }
 
 // The routes a stride either side of this one were done in an earlier pass, and so was any that
@@ -164,7 +105,9 @@ proof fn routes_are_complete(
 ) {
   spec steps = search.lap.size
 
-  require are_in_order(onward, steps), are_rising(found), have_same_steps(routes, found)
+  require 0 <= hit < search.due.size, onward.size <= 1 << 48
+  require are_in_order(onward), fit_in(onward, steps)
+  require are_in_order(found), have_same_steps(routes, found)
   require every route in found { search.allows(hit, route.step) }
   require every step in 0..steps {
     if search.allows(hit, step) and (any rest in onward { rest.step > step }) {
@@ -172,9 +115,7 @@ proof fn routes_are_complete(
     }
   }
 
-  require every route in routes {
-    route.is_best_of(onward, 0, onward.size, hit, search.restart, search.priority)
-  }
+  require every route in routes { search.stage(hit, onward).is_best(route) }
 
-  claim search.has_routes(routes, hit, onward, steps)
+  claim search.has_routes(routes, hit, onward)
 }

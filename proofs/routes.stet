@@ -48,80 +48,82 @@ spec fn is_never_earlier(choice: [Int], rival: [Int]) -> Bool {
   choice.size == rival.size and every hit, step in choice { step >= rival[hit] }
 }
 
+// The tour is one of the choices that are searched.
+spec fn Search.covers(self, tour: [Int]) -> Bool { is_tour_within(tour, @lap, @due.size, @drift) }
+
 // No rival has a better rank, and none with the same rank only moves hits later.
-spec fn is_smoothest(
-  tour: [Int],
-  lap: [Int],
-  hits: Int,
-  drift: Int,
-  restart: Int,
-  priority: Priority,
-) -> Bool {
-  is_tour_within(tour, lap, hits, drift) and every rival: [Int] {
-    if is_tour_within(rival, lap, hits, drift) {
-      holds_off(tour, rival, lap.size, restart, priority)
-    }
+spec fn Search.is_smoothest(self, tour: [Int]) -> Bool {
+  @covers(tour) and every rival: [Int] {
+    if @covers(rival) { @holds_off(tour, rival) }
   }
 }
 
-spec fn holds_off(tour: [Int], rival: [Int], steps: Int, restart: Int, priority: Priority) -> Bool {
+spec fn Search.holds_off(self, tour: [Int], rival: [Int]) -> Bool {
   opaque
 
-  rank = rank_from(tour, 0, steps, restart)
-  rival_rank = rank_from(rival, 0, steps, restart)
-  not rival_rank.beats(rank, priority)
+  rank = rank_from(tour, 0, @lap.size, @restart)
+  rival_rank = rank_from(rival, 0, @lap.size, @restart)
+  not rival_rank.beats(rank, @priority)
     and if rival_rank == rank and is_never_earlier(rival, tour) { rival == tour }
 }
 
 // Adding another distance to it won't overflow.
 spec fn Route.is_small(self) -> Bool { @step <= 1 << 48 and 0 <= @squares <= 1 << 96 }
 
-spec fn are_in_order(routes: [Route], steps: Int) -> Bool {
+spec fn are_in_order(routes: [Route]) -> Bool {
   every at, route in routes {
-    0 <= route.step <= steps
-      and 0 <= route.squares <= steps * (steps - route.step)
-      and every earlier in 0..at { routes[earlier].step < route.step }
+    route.step >= 0 and every earlier in 0..at { routes[earlier].step < route.step }
   }
 }
 
-// The route goes on by the best of the onward routes from `first` up to `end`, and the last of any
+// Each route is within a lap of this many steps, and its squares are limited by what's left of it.
+spec fn fit_in(routes: [Route], steps: Int) -> Bool {
+  every route in routes {
+    route.step <= steps and 0 <= route.squares <= steps * (steps - route.step)
+  }
+}
+
+// The rank of going on from this step by the route `rest`.
+spec fn Stage.rank_by(self, step: Int, rest: Route) -> Rank {
+  rest.rank().preceded(@hit, step, rest.step, @restart)
+}
+
+// The route goes on by the best of the onward routes from `first` to `last`, and the last of any
 // that tie.
-spec fn Route.is_best_of(
-  self,
-  onward: [Route],
-  first: Int,
-  end: Int,
-  hit: Int,
-  restart: Int,
-  priority: Priority,
-) -> Bool {
-  0 <= first <= @next < end <= onward.size
-    and onward[@next].step > @step
-    and @rank() == onward[@next].rank().preceded(hit, @step, onward[@next].step, restart)
-    and every at in first..end {
-      if onward[at].step > @step {
-        rival = onward[at].rank().preceded(hit, @step, onward[at].step, restart)
-        @rank().beats(rival, priority) or (@rank() == rival and at <= @next)
+spec fn Stage.is_best_between(self, route: Route, first: Int, last: Int) -> Bool {
+  0 <= first <= route.next <= last < @onward.size
+    and @onward[route.next].step > route.step
+    and route.rank() == @rank_by(route.step, @onward[route.next])
+    and every at in first..last + 1 {
+      if @onward[at].step > route.step {
+        rival = @rank_by(route.step, @onward[at])
+        route.rank().beats(rival, @priority) or (route.rank() == rival and at <= route.next)
       }
     }
 }
 
-// What `smoothest` was asked.
-spec data Search { lap: [Int], hits: Int, drift: Int, restart: Int, priority: Priority }
+spec fn Stage.is_best(self, route: Route) -> Bool { @is_best_between(route, 0, @onward.size - 1) }
 
-spec fn Search.allows(self, hit: Int, step: Int) -> Bool {
-  0 <= step < @lap.size and @lap[step] == 0 and 0 <= step * @hits - hit * @lap.size <= @drift
+spec fn Search.stage(self, hit: Int, onward: [Route]) -> Stage {
+  require 0 <= hit < @due.size and onward.size <= 1 << 48
+
+  Stage { hit, onward, restart: @restart, priority: @priority }
 }
 
-// These are the hit's best routes, from each step before `end` that has one.
-spec fn Search.has_routes(self, routes: [Route], hit: Int, onward: [Route], end: Int) -> Bool {
-  are_in_order(routes, @lap.size)
+spec fn Search.allows(self, hit: Int, step: Int) -> Bool {
+  0 <= step < @lap.size and @lap[step] == 0 and 0 <= step * @due.size - hit * @lap.size <= @drift
+}
+
+// These are the hit's best routes, from each step that has one.
+spec fn Search.has_routes(self, routes: [Route], hit: Int, onward: [Route]) -> Bool {
+  0 <= hit < @due.size
+    and onward.size <= 1 << 48
+    and are_in_order(routes)
+    and fit_in(routes, @lap.size)
     and (every route in routes {
-      route.step < end
-        and @allows(hit, route.step)
-        and route.is_best_of(onward, 0, onward.size, hit, @restart, @priority)
+      @allows(hit, route.step) and @stage(hit, onward).is_best(route)
     })
-    and every step in 0..end {
+    and every step in 0..@lap.size {
       if @allows(hit, step) and (any rest in onward { rest.step > step }) {
         any route in routes { route.step == step }
       }
@@ -129,13 +131,14 @@ spec fn Search.has_routes(self, routes: [Route], hit: Int, onward: [Route], end:
 }
 
 spec fn Search.is_done_from(self, routes: [List<Route>], first: Int) -> Bool {
-  0 <= first <= @hits
-    and @hits > 0
-    and routes.size == @hits + 1
-    and routes[@hits].size == 1
-    and routes[@hits][0].step == @lap.size
-    and routes[@hits][0].rank() == Rank { squares: 0, entry_step: @lap.size, entry_hit: @hits }
-    and every hit in first..@hits { @has_routes(routes[hit], hit, routes[hit + 1], @lap.size) }
+  0 <= first <= @due.size
+    and @due.size > 0
+    and routes.size == @due.size + 1
+    and routes[@due.size].size == 1
+    and routes[@due.size][0].step == @lap.size
+    and routes[@due.size][0].rank()
+      == Rank { squares: 0, entry_step: @lap.size, entry_hit: @due.size }
+    and every hit in first..@due.size { @has_routes(routes[hit], hit, routes[hit + 1]) }
 }
 
 // The path has the position of each of the tour's routes, and of the one after.
@@ -155,9 +158,9 @@ spec fn position_of(routes: [Route], step: Int) -> Int {
 
 // Each hit of any tour has a route that's at least as good as the rest of that tour.
 proof fn routes_match_any_tour(search: Search, routes: [List<Route>], tour: [Int], hit: Int) {
-  require search.is_done_from(routes, 0), 0 <= hit <= search.hits
-  require is_tour_within(tour, search.lap, search.hits, search.drift)
-  decreases search.hits - hit
+  require search.is_done_from(routes, 0), 0 <= hit <= search.due.size
+  require search.covers(tour)
+  decreases search.due.size - hit
 
   spec steps = search.lap.size
   spec at = position_of(routes[hit], step_of(tour, hit, steps))
@@ -165,28 +168,19 @@ proof fn routes_match_any_tour(search: Search, routes: [List<Route>], tour: [Int
   claim not rank_from(tour, hit, steps, search.restart)
     .beats(routes[hit][at].rank(), search.priority)
 
-  if hit < search.hits {
+  if hit < search.due.size {
     routes_match_any_tour(search, routes, tour, hit + 1)
     prove search.allows(hit, tour[hit])
-    prove routes[hit][at].is_best_of(
-      routes[hit + 1],
-      0,
-      routes[hit + 1].size,
-      hit,
-      search.restart,
-      search.priority,
-    )
+    prove search.stage(hit, routes[hit + 1]).is_best(routes[hit][at])
   }
 }
 
 proof fn anchor_has_a_route(search: Search, routes: [List<Route>]) {
-  require search.is_done_from(routes, 0), has_tour(search.lap, search.hits, search.drift)
+  require search.is_done_from(routes, 0), has_tour(search.lap, search.due.size, search.drift)
   claim routes[0].size > 0 and routes[0][0].step == 0
 
   prove every tour: [Int] {
-    if is_tour_within(tour, search.lap, search.hits, search.drift) {
-      routes[0].size > 0 and routes[0][0].step == 0
-    }
+    if search.covers(tour) { routes[0].size > 0 and routes[0][0].step == 0 }
   } by {
     routes_match_any_tour(search, routes, tour, 0)
   }
@@ -200,7 +194,7 @@ proof fn path_has_its_rank(
   hit: Int,
 ) {
   require search.is_done_from(routes, 0), search.leads_along(routes, path, tour)
-  require tour.size == search.hits, 0 <= hit <= tour.size
+  require tour.size == search.due.size, 0 <= hit <= tour.size
   decreases tour.size - hit
 
   spec steps = search.lap.size
@@ -211,7 +205,7 @@ proof fn path_has_its_rank(
 
   if hit < tour.size {
     path_has_its_rank(search, routes, path, tour, hit + 1)
-    prove search.has_routes(routes[hit], hit, routes[hit + 1], steps)
+    prove search.has_routes(routes[hit], hit, routes[hit + 1])
   }
 }
 
@@ -227,8 +221,7 @@ proof fn rival_stays_on_path(
   spec steps = search.lap.size
 
   require search.is_done_from(routes, 0), search.leads_along(routes, path, tour)
-  require is_tour_within(rival, search.lap, search.hits, search.drift),
-    is_never_earlier(rival, tour)
+  require search.covers(rival), is_never_earlier(rival, tour)
   require 0 <= hit < tour.size, rival[hit] == tour[hit]
   require rank_from(rival, hit, steps, search.restart)
     == rank_from(tour, hit, steps, search.restart)
@@ -240,14 +233,15 @@ proof fn rival_stays_on_path(
     path_has_its_rank(search, routes, path, tour, hit)
     routes_match_any_tour(search, routes, rival, hit + 1)
     onward = routes[hit + 1]
-    prove routes[hit][path[hit]].is_best_of(
-      onward,
-      0,
-      onward.size,
-      hit,
-      search.restart,
-      search.priority,
-    )
+    route = routes[hit][path[hit]]
+    at = position_of(onward, rival[hit + 1])
+
+    // Going on as the rival does is at least as good, and the route takes the last of any that tie.
+    stage = search.stage(hit, onward)
+    prove stage.is_best(route) and onward[at].step > route.step
+    prove not route.rank().beats(stage.rank_by(route.step, onward[at]), search.priority)
+    prove at <= route.next
+
     prove rival[hit + 1] == tour[hit + 1]
     rival_stays_on_path(search, routes, path, tour, rival, hit + 1)
   }
@@ -255,8 +249,8 @@ proof fn rival_stays_on_path(
 
 proof fn path_is_smoothest(search: Search, routes: [List<Route>], path: [Int], tour: [Int]) {
   require search.is_done_from(routes, 0), search.leads_along(routes, path, tour)
-  require tour.size == search.hits
-  claim is_smoothest(tour, search.lap, search.hits, search.drift, search.restart, search.priority)
+  require tour.size == search.due.size
+  claim search.is_smoothest(tour)
 
   steps = search.lap.size
   prove every hit in 0..tour.size {
@@ -267,9 +261,7 @@ proof fn path_is_smoothest(search: Search, routes: [List<Route>], path: [Int], t
 
   path_has_its_rank(search, routes, path, tour, 0)
   prove every rival: [Int] {
-    if is_tour_within(rival, search.lap, search.hits, search.drift) {
-      holds_off(tour, rival, steps, search.restart, search.priority)
-    }
+    if search.covers(rival) { search.holds_off(tour, rival) }
   } by {
     routes_match_any_tour(search, routes, rival, 0)
     if rank_from(rival, 0, steps, search.restart) == rank_from(tour, 0, steps, search.restart)

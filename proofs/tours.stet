@@ -8,6 +8,11 @@ spec fn Pattern.has_lap(self, lap: [Int], anchor: Int) -> Bool {
     and every step, wait in lap { (wait == 0) == @sounds(anchor + step) }
 }
 
+// The search is from this anchor.
+spec fn Pattern.has_search(self, search: Search, anchor: Int) -> Bool {
+  @has_lap(search.lap, anchor) and search.restart == @cells.size - anchor
+}
+
 // No offset is below this hit's, or more than `drift` above it.
 spec fn is_anchored(choice: [Int], hit: Int, steps: Int, drift: Int) -> Bool {
   0 <= hit < choice.size and every other in 0..choice.size {
@@ -165,30 +170,22 @@ proof fn uncrossing_keeps_anchors(
 // What `is_smoothest` says about one rival, with steps and hits counted from step 0 again.
 proof fn choice_holds_off(
   free: Pattern,
-  lap: [Int],
+  search: Search,
   best: [Int],
   hit: Int,
   rival: [Int],
   rival_hit: Int,
-  drift: Int,
-  priority: Priority,
 ) {
   spec steps = free.cells.size
+  spec drift = search.drift
 
   require free.offers(best, best.size), free.offers(rival, best.size)
   require is_anchored(best, hit, steps, drift), is_anchored(rival, rival_hit, steps, drift)
-  require free.has_lap(lap, best[hit]), rival[rival_hit] == best[hit]
-  require is_smoothest(
-    seen_from(best, hit, steps),
-    lap,
-    best.size,
-    drift,
-    steps - best[hit],
-    priority,
-  )
+  require free.has_search(search, best[hit]), rival[rival_hit] == best[hit]
+  require search.is_smoothest(seen_from(best, hit, steps))
 
-  claim if priority == :first_hit { best[0] <= rival[0] }
-  claim if priority == :squares or best[0] == rival[0] {
+  claim if search.priority == :first_hit { best[0] <= rival[0] }
+  claim if search.priority == :squares or best[0] == rival[0] {
     squares_of(best, steps) <= squares_of(rival, steps)
   }
 
@@ -200,12 +197,12 @@ proof fn choice_holds_off(
       }
   }
 
-  choice_is_a_tour(free, lap, best, hit, drift)
-  choice_is_a_tour(free, lap, rival, rival_hit, drift)
+  choice_is_a_tour(free, search.lap, best, hit, drift)
+  choice_is_a_tour(free, search.lap, rival, rival_hit, drift)
   tour = seen_from(best, hit, steps)
   rival_tour = seen_from(rival, rival_hit, steps)
   hits_have_room(rival_tour, 0, steps)
-  prove holds_off(tour, rival_tour, steps, steps - best[hit], priority)
+  prove search.holds_off(tour, rival_tour)
   if hit == rival_hit and is_never_earlier(rival, best) {
     prove is_never_earlier(rival_tour, tour)
     if rival_tour == tour {
@@ -221,61 +218,46 @@ proof fn choice_holds_off(
 // well. That can't have moved any hit, so the rival has none that's later.
 proof fn rival_does_not_outrank(
   free: Pattern,
-  lap: [Int],
+  search: Search,
   best: [Int],
   hit: Int,
   rival: [Int],
   rival_hit: Int,
-  drift: Int,
-  priority: Priority,
 ) {
   spec steps = free.cells.size
+  spec drift = search.drift
 
   require free.offers(best, best.size), free.offers(rival, best.size)
   require is_anchored(best, hit, steps, drift), is_anchored(rival, rival_hit, steps, drift)
-  require free.has_lap(lap, best[hit]), rival[rival_hit] == best[hit]
-  require is_smoothest(
-    seen_from(best, hit, steps),
-    lap,
-    best.size,
-    drift,
-    steps - best[hit],
-    priority,
-  )
-
+  require free.has_search(search, best[hit]), rival[rival_hit] == best[hit]
+  require search.is_smoothest(seen_from(best, hit, steps))
   require drift_of(best, steps) <= drift_of(rival, steps)
 
-  claim not outranks(rival, best, steps, priority)
+  claim not outranks(rival, best, steps, search.priority)
 
-  choice_holds_off(free, lap, best, hit, rival, rival_hit, drift, priority)
+  choice_holds_off(free, search, best, hit, rival, rival_hit)
   if squares_of(best, steps) == squares_of(rival, steps) and best[0] == rival[0] {
     uncrossing_keeps_anchors(free, best, hit, rival, rival_hit, drift)
     uncrossing_adds_no_squares(best, rival, 0, steps)
-    choice_holds_off(free, lap, best, hit, earlier_of(best, rival), rival_hit, drift, priority)
-    choice_holds_off(free, lap, best, hit, later_of(best, rival), hit, drift, priority)
+    choice_holds_off(free, search, best, hit, earlier_of(best, rival), rival_hit)
+    choice_holds_off(free, search, best, hit, later_of(best, rival), hit)
     prove later_of(best, rival) == best
     prove is_never_earlier(best, rival)
   }
 }
 
-proof fn smoothest_is_best(
-  free: Pattern,
-  lap: [Int],
-  anchor: Int,
-  drift: Int,
-  tour: [Int],
-  priority: Priority,
-) {
+proof fn smoothest_is_best(free: Pattern, search: Search, anchor: Int, tour: [Int]) {
+  spec drift = search.drift
   spec steps = free.cells.size
   spec choice = moved(tour, anchor, steps)
 
-  require free.has_lap(lap, anchor), free.has_none_below(drift, tour.size)
-  require is_smoothest(tour, lap, tour.size, drift, steps - anchor, priority)
+  require free.has_search(search, anchor), free.has_none_below(drift, tour.size)
+  require search.is_smoothest(tour)
 
   claim free.offers(choice, tour.size) and drift_of(choice, steps) == drift
-  claim free.has_none_outranking(choice, anchor, drift, priority)
+  claim free.has_none_outranking(choice, anchor, drift, search.priority)
 
-  tour_is_a_choice(free, lap, anchor, tour, drift)
+  tour_is_a_choice(free, search.lap, anchor, tour, drift)
   none_is_below(free, choice, drift)
   hit = tour.size - hits_before(tour, steps - anchor)
   prove every rival: [Int] {
@@ -283,11 +265,11 @@ proof fn smoothest_is_best(
       if free.offers(rival, tour.size)
           and rival[rival_hit] == anchor
           and is_anchored(rival, rival_hit, steps, drift) {
-        not outranks(rival, choice, steps, priority)
+        not outranks(rival, choice, steps, search.priority)
       }
     }
   } by {
     none_is_below(free, rival, drift)
-    rival_does_not_outrank(free, lap, choice, hit, rival, rival_hit, drift, priority)
+    rival_does_not_outrank(free, search, choice, hit, rival, rival_hit)
   }
 }
