@@ -119,7 +119,7 @@ pub spec fn steps_above(levels: [Int], floor: Int) -> Int { levels.count(level =
 
 // The steps whose level is above `floor`. Above 0 are the hits, and above 1 the first accents.
 pub spec fn layer_above(levels: [Int], floor: Int) -> Pattern {
-  require 1 <= levels.size <= 1 << 48
+  require 1 <= levels.size <= max_steps
 
   Pattern { cells: levels.map(level => level > floor) }
 }

@@ -4,7 +4,7 @@ part of evenbeats
 
 // Moves each hit later, and brings those that pass the end of the cycle round to its front.
 fn moved_later(choice: [Int], distance: Int, steps: Int) -> List<Int> {
-  proved require is_rising(choice, steps) and 0 <= distance < steps <= 1 << 48
+  proved require is_rising(choice, steps) and 0 <= distance < steps <= max_steps
   claim result == moved(choice, distance, steps)
 
   split = choice.partition_point(step => step + distance < steps)
@@ -13,7 +13,7 @@ fn moved_later(choice: [Int], distance: Int, steps: Int) -> List<Int> {
 }
 
 fn sum_of_squares(choice: [Int], steps: Int) -> i128 {
-  proved require is_rising(choice, steps) and steps <= 1 << 48
+  proved require is_rising(choice, steps) and steps <= max_steps
   claim result == squares_of(choice, steps)
 
   var total = i128(0), next = choice[0] + steps
@@ -31,6 +31,8 @@ fn sum_of_squares(choice: [Int], steps: Int) -> i128 {
 
 // Returns a pattern with hits on just these steps.
 fn pattern_of(choice: [Int], steps: Int) -> Pattern {
+  // This avoids `is_empty`, which the code calls too, or a caller under `must not panic` wouldn't
+  // be released. See `Pattern.hit_count`.
   proved require steps > 0 and (choice.size == 0 or is_rising(choice, steps))
   claim result.steps() == steps and result.hits() == choice.size and result.hit_steps() == choice
   claim every step, cell in result.cells { cell == choice.has(step) }

@@ -9,7 +9,7 @@ part of evenbeats
 // Returns the earliest steps whose offsets are at least `delay`. With no delay, that's the
 // unrotated basic rhythm.
 fn due_steps(hits: Int, steps: Int, delay: Int = 0) -> List<Int> {
-  proved require 0 < hits <= steps <= 1 << 48 and -hits < delay <= steps - hits
+  proved require 0 < hits <= steps <= max_steps and -hits < delay <= steps - hits
   claim result.size == hits and is_delayed(result, delay, steps)
 
   List.filled_by(hits, hit => Int((i128(hit) * steps + delay + hits - 1) / hits))
@@ -50,7 +50,9 @@ fn least_drift(lap: [Int], due: [Int]) -> i128? {
   spec var found: [Int] = []
   for hit, due_step in due {
     invariant found.size == hit and after_last == if hit == 0 { 0 } else { found[hit - 1] + 1 }
-    invariant 0 <= after_last <= lap.size and 0 <= drift <= 1 << 96 and (hit == 0 or found[0] == 0)
+    invariant 0 <= after_last <= lap.size
+      and 0 <= drift <= max_steps_squared
+      and (hit == 0 or found[0] == 0)
     invariant every done, step in found {
       0 <= step < after_last
         and lap[step] == 0

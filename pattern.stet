@@ -5,6 +5,14 @@ part of evenbeats
 // One cycle of hits and rests. A cell is true if its step is a hit.
 pub type Pattern { pub readonly cells: List<Bool> } where cells.size >= 1
 
+// The most items that a list can hold, and so the most steps of a pattern. Nothing is refused for
+// this. A proof's numbers and lists have no limit, so it has to be told that they fit in code's.
+// This is `Size.max_items()`, which isn't called for the reason that's given at `hit_count`.
+const max_steps = 1 << 48
+
+// Neither a drift nor a sum of squared distances can be more than this, so both fit in an i128.
+const max_steps_squared = i128(max_steps) * max_steps
+
 pub fn Pattern.new(take cells: List<Bool>) -> Pattern fails Problem {
   claim succeeds == (cells.size > 0)
   claim succeeds or fails :no_steps

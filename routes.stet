@@ -31,7 +31,7 @@ data Entry { step: Int, hit: Int }
 // hit is earliest compete.
 fn Search.smoothest(self) -> List<Int> {
   proved require is_delayed(@due, 0, @lap.size) and has_tour(@lap, @due.size, @drift)
-  proved require 0 <= @drift <= 1 << 96 and 0 < @restart <= @lap.size
+  proved require 0 <= @drift <= max_steps_squared and 0 < @restart <= @lap.size
   claim @is_smoothest(result)
 
   hits = @due.size
@@ -66,7 +66,9 @@ fn Search.smoothest(self) -> List<Int> {
 
 // Returns a route from each step that this hit could be on, in order, given the next hit's routes.
 fn Search.routes_from(self, hit: Int, onward: [Route]) -> List<Route> {
-  proved require is_delayed(@due, 0, @lap.size) and 0 <= hit < @due.size and 0 <= @drift <= 1 << 96
+  proved require is_delayed(@due, 0, @lap.size)
+    and 0 <= hit < @due.size
+    and 0 <= @drift <= max_steps_squared
   proved require are_in_order(onward) and fit_in(onward, @lap.size)
   proved require have_entries(onward, @restart)
   claim @has_routes(result, hit, onward)

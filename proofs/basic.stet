@@ -171,7 +171,7 @@ proof fn best_delay_is_best(free: Pattern, choice: [Int], delay: Int) {
   spec steps = free.cells.size
   spec hits = choice.size
 
-  require free.has_best_delay(delay, hits), is_delayed(choice, delay, steps), steps <= 1 << 48
+  require free.has_best_delay(delay, hits), is_delayed(choice, delay, steps), steps <= max_steps
 
   claim free.has_steady_best(choice, hits)
 

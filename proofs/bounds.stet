@@ -2,6 +2,7 @@
 
 part of evenbeats
 
+// A list's size is at most 1 << 56, and an Int is less than 1 << 63.
 proof fn step_cost_is_bounded(others: [Pattern], step: Int, stride: Int, rounds: Int) {
   require others.size <= 1 << 56, 0 <= rounds < 1 << 63
   claim 0 <= cost_of_step(others, step, stride, rounds) <= 1 << 119

@@ -12,7 +12,7 @@ spec fn is_delayed(choice: [Int], delay: Int, steps: Int) -> Bool {
 // A wait of 0 is a free step, and any other leads to the next one.
 spec fn are_waits(waits: [Int]) -> Bool {
   every step, wait in waits {
-    0 <= wait <= 1 << 48
+    0 <= wait <= max_steps
       and (step + wait >= waits.size or waits[step + wait] == 0)
       and every taken in step..min(step + wait, waits.size) { waits[taken] != 0 }
   }
@@ -38,14 +38,16 @@ spec fn has_tour(lap: [Int], hits: Int, drift: Int) -> Bool {
 
 // Some tour drifts this little and none drifts less, or else there's no tour.
 spec fn is_least_drift(drift: i128?, lap: [Int], hits: Int) -> Bool {
-  (if drift is some(least) { 0 <= least <= 1 << 96 and has_tour(lap, hits, least) })
+  (if drift is some(least) {
+    0 <= least <= max_steps_squared and has_tour(lap, hits, least)
+  })
     and every tour: [Int] {
       if is_tour(tour, lap, hits) { drift is some(least) and least <= drift_of(tour, lap.size) }
     }
 }
 
 proof fn tour_is_found(tour: [Int], lap: [Int], drift: Int) {
-  require is_tour_within(tour, lap, tour.size, drift), tour.size <= lap.size <= 1 << 48
+  require is_tour_within(tour, lap, tour.size, drift), tour.size <= lap.size <= max_steps
   claim has_tour(lap, tour.size, drift)
 }
 

@@ -105,7 +105,7 @@ proof fn routes_are_complete(
 ) {
   spec steps = search.lap.size
 
-  require 0 <= hit < search.due.size, onward.size <= 1 << 48
+  require 0 <= hit < search.due.size, onward.size <= max_steps
   require are_in_order(onward), fit_in(onward, steps)
   require are_in_order(found), have_same_steps(routes, found)
   require every route in found { search.allows(hit, route.step) }

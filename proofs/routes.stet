@@ -68,7 +68,7 @@ spec fn Search.holds_off(self, tour: [Int], rival: [Int]) -> Bool {
 }
 
 // Adding another distance to it won't overflow.
-spec fn Route.is_small(self) -> Bool { @step <= 1 << 48 and 0 <= @squares <= 1 << 96 }
+spec fn Route.is_small(self) -> Bool { @step <= max_steps and 0 <= @squares <= max_steps_squared }
 
 spec fn are_in_order(routes: [Route]) -> Bool {
   every at, route in routes {
@@ -104,8 +104,9 @@ spec fn Stage.is_best_between(self, route: Route, first: Int, last: Int) -> Bool
 
 spec fn Stage.is_best(self, route: Route) -> Bool { @is_best_between(route, 0, @onward.size - 1) }
 
+// A Stage is one of the code's types, so a proof can only build one from what would fit in it.
 spec fn Search.stage(self, hit: Int, onward: [Route]) -> Stage {
-  require 0 <= hit < @due.size and onward.size <= 1 << 48
+  require 0 <= hit < @due.size and onward.size <= max_steps
 
   Stage { hit, onward, restart: @restart, priority: @priority }
 }
@@ -117,7 +118,7 @@ spec fn Search.allows(self, hit: Int, step: Int) -> Bool {
 // These are the hit's best routes, from each step that has one.
 spec fn Search.has_routes(self, routes: [Route], hit: Int, onward: [Route]) -> Bool {
   0 <= hit < @due.size
-    and onward.size <= 1 << 48
+    and onward.size <= max_steps
     and are_in_order(routes)
     and fit_in(routes, @lap.size)
     and (every route in routes {
