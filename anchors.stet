@@ -4,7 +4,8 @@
 
 part of evenbeats
 
-// Returns the steps that the hits go on, in order.
+// Returns the steps that the hits go on, in order. Here and in the rest of the search, `free` is
+// the voice's whole cycle, with a hit on each free step.
 fn best_choice(hits: Int, free: Pattern, priority: Priority) -> List<Int> {
   proved require 0 < hits <= free.hit_count()
   claim free.offers(result, hits)

@@ -37,6 +37,8 @@ fn best_delay(hits: Int, free: Pattern) -> Int? {
   }
 
   steps = free.steps()
+
+  // A delay fits if no taken phase is less than `hits` after it, so these are waits until one.
   phases = taken_phases(hits, free)
   waits = waits_for(phases)
   for first_hit in 0..steps / hits + 1 {

@@ -18,12 +18,13 @@ fn free_steps(steps: Int, others: [Pattern], clearance: Int) -> Pattern {
 
   taken = taken_steps(steps, others, clearance)
   period = shared_cycle(taken) catch _ { never }  // They line up after `steps`, if not before.
-  free = Pattern { cells: List.filled_by(period, step => not taken.any(each => each.is_hit(step))) }
-  prove every step: Int { free.sounds(step) == is_clear_of(taken, step) } by {
+  cells = List.filled_by(period, step => not taken.any(each => each.is_hit(step)))
+  one_repeat = Pattern { cells }
+  prove every step: Int { one_repeat.sounds(step) == is_clear_of(taken, step) } by {
     clear_steps_repeat(taken, step, period)
   }
 
-  free
+  one_repeat
 }
 
 // Returns patterns that between them have a hit on each step that isn't free. No two are equally

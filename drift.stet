@@ -3,6 +3,9 @@
 // A choice drifts the same wherever its cycle is taken to start. So each is looked at from its
 // *anchor*, which is a hit with the smallest offset. With steps and hits counted from there, no hit
 // comes before its exact time, and the drift is how late the latest one is.
+//
+// A *lap* is the view from one anchor. For each step of one cycle from there, it has the wait until
+// a free step, which is 0 if that step is free itself.
 
 part of evenbeats
 
@@ -15,23 +18,21 @@ fn due_steps(hits: Int, steps: Int, delay: Int = 0) -> List<Int> {
   List.filled_by(hits, hit => Int((i128(hit) * steps + delay + hits - 1) / hits))
 }
 
-// For each step of two cycles, returns how long it is until a hit, which here is a free step, or
-// else until their end. Any one cycle of this is called a *lap*, and is the view from the anchor
-// that it starts on.
-fn waits_for(free: Pattern) -> List<Int> {
-  claim free.has_waits(result) and are_waits(result)
+// For each step of two cycles, returns how long it is until a hit, or else until their end.
+fn waits_for(pattern: Pattern) -> List<Int> {
+  claim pattern.has_waits(result) and are_waits(result)
 
-  var waits = List.filled(2 * free.steps(), 0), wait = 0
+  var waits = List.filled(2 * pattern.steps(), 0), wait = 0
   for step in reverse 0..waits.size {
     invariant wait == if step < waits.size { waits[step] } else { 0 }
     invariant every done in step..waits.size {
       0 <= waits[done] <= waits.size - done
-        and (waits[done] == 0) == free.sounds(done)
-        and (done + waits[done] == waits.size or free.sounds(done + waits[done]))
-        and every taken in done..done + waits[done] { not free.sounds(taken) }
+        and (waits[done] == 0) == pattern.sounds(done)
+        and (done + waits[done] == waits.size or pattern.sounds(done + waits[done]))
+        and every rest in done..done + waits[done] { not pattern.sounds(rest) }
     }
 
-    wait = if free.is_hit(step) { 0 } else { wait + 1 }
+    wait = if pattern.is_hit(step) { 0 } else { wait + 1 }
     waits[step] = wait
   }
 

@@ -6,27 +6,29 @@
 pub module
 
 part rhythm, pattern, accents, interlock, clashes, rotations, recognition
-part placing, landing, lists, ranking, choices, clearance, anchors, basic, drift, routes
-part proofs/cycles
+
+// Placing's calls, the terms that their claims use, and then the search that's behind them.
+part placing, landing, lists
+part ranking
+part clearance, anchors, basic, drift, routes, choices
+
+// A part's proofs are in the file of the same name. Any others on its line have more of them.
 part proofs/rhythm
 part proofs/pattern
-part proofs/multiples
-part proofs/meetings
-part proofs/clashes
+part proofs/clashes, proofs/meetings, proofs/bounds
 part proofs/rotations
-part proofs/recognition
-part proofs/runs
-part proofs/bounds
-part proofs/clearance
-part proofs/drift
-part proofs/routes
-part proofs/halving
-part proofs/choices
-part proofs/tours
-part proofs/anchors
-part proofs/basic
+part proofs/recognition, proofs/runs
 part proofs/placing
 part proofs/landing
+part proofs/clearance
+part proofs/anchors, proofs/tours
+part proofs/basic
+part proofs/drift
+part proofs/routes, proofs/halving
+part proofs/choices
+
+// The arithmetic that those share.
+part proofs/cycles, proofs/multiples
 
 // Why a request was refused.
 pub type Problem =

@@ -1,6 +1,6 @@
 // Placed voices that have a hit on a step of the caller's choice.
 //
-// These have calls and types of their own, since a new field of `Counts` or a new case of `Problem`
+// Landing has calls and types of its own, since a new field of `Counts` or a new case of `Problem`
 // would break the callers that take one apart or match on the other.
 
 part of evenbeats

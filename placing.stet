@@ -57,10 +57,10 @@ fn checked_free_steps(hits: Int, steps: Int, others: [Pattern], clearance: Int) 
     fails Problem {
   if clearance < 0 { fail :negative_clearance }
   if steps < 1 { fail :no_steps }
-  free = free_steps(steps, others, clearance)
-  proof room_is_counted(free, steps, others, clearance)
-  check_fit(hits, steps / free.steps() * free.hits())
-  free
+  one_repeat = free_steps(steps, others, clearance)
+  proof room_is_counted(one_repeat, steps, others, clearance)
+  check_fit(hits, steps / one_repeat.steps() * one_repeat.hits())
+  one_repeat
 }
 
 // The number of free steps.

@@ -2,10 +2,6 @@
 
 part of evenbeats
 
-spec fn Pattern.has_waits(self, waits: [Int]) -> Bool {
-  waits.size == 2 * @cells.size and every step, wait in waits { (wait == 0) == @sounds(step) }
-}
-
 spec fn Pattern.has_candidate(self, candidate: Candidate, hits: Int, drift: Int) -> Bool {
   @offers(candidate.choice, hits)
     and drift_of(candidate.choice, @cells.size) == drift

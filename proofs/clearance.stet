@@ -117,10 +117,13 @@ proof fn cycles_have_the_hits(pattern: Pattern, cycles: Int) {
   }
 }
 
-proof fn room_is_counted(free: Pattern, steps: Int, others: [Pattern], clearance: Int) {
-  require steps > 0, steps % free.cells.size == 0
-  require every step in 0..steps { free.sounds(step) == is_free(step, steps, others, clearance) }
-  claim room_for(steps, others, clearance) == steps / free.cells.size * free.hits()
+proof fn room_is_counted(one_repeat: Pattern, steps: Int, others: [Pattern], clearance: Int) {
+  require steps > 0, steps % one_repeat.cells.size == 0
+  require every step in 0..steps {
+    one_repeat.sounds(step) == is_free(step, steps, others, clearance)
+  }
 
-  cycles_have_the_hits(free, steps / free.cells.size)
+  claim room_for(steps, others, clearance) == steps / one_repeat.cells.size * one_repeat.hits()
+
+  cycles_have_the_hits(one_repeat, steps / one_repeat.cells.size)
 }

@@ -9,12 +9,17 @@ spec fn is_delayed(choice: [Int], delay: Int, steps: Int) -> Bool {
     and every hit in 0..choice.size { delay <= offset(choice, hit, steps) < delay + choice.size }
 }
 
-// A wait of 0 is a free step, and any other leads to the next one.
+// There's a wait for each step of two cycles, which is 0 on just the pattern's hits.
+spec fn Pattern.has_waits(self, waits: [Int]) -> Bool {
+  waits.size == 2 * @cells.size and every step, wait in waits { (wait == 0) == @sounds(step) }
+}
+
+// Each wait leads to the first step from there whose wait is 0, or else past the end.
 spec fn are_waits(waits: [Int]) -> Bool {
   every step, wait in waits {
     0 <= wait <= max_steps
       and (step + wait >= waits.size or waits[step + wait] == 0)
-      and every taken in step..min(step + wait, waits.size) { waits[taken] != 0 }
+      and every rest in step..min(step + wait, waits.size) { waits[rest] != 0 }
   }
 }
 
