@@ -240,6 +240,13 @@ proof fn rival_stays_on_path(
     // Going on as the rival does is at least as good, and the route takes the last of any that tie.
     stage = search.stage(hit, onward)
     prove stage.is_best(route) and onward[at].step > route.step
+
+    // Past the restart, both have their next hit as their entry, so only their squares differ.
+    prove if route.step >= search.restart {
+      onward[at].entry.step == onward[at].step
+        and rank_from(rival, hit + 1, steps, search.restart).entry_step == onward[at].step
+    }
+
     prove not route.rank().beats(stage.rank_by(route.step, onward[at]), search.priority)
     prove at <= route.next
 
