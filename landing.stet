@@ -78,7 +78,6 @@ pub fn land_voice(
   if hits == 0 or not one_repeat.is_hit(start) { fail CannotLand { landing } }
 
   free = one_repeat.repeated_to(steps)
-  proof room_is_counted(free, steps, others, clearance)
   choice = best_landing(start, hits, free)
   if not choice.has(start) { fail CannotLand { landing } }
 

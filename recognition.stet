@@ -144,6 +144,8 @@ fn Pattern.leads(self) -> List<i128> {
 
   hits = @hits()
   var leads = List<i128>(), lead = i128(0)
+
+  // The lead before step 0 is the one at the end of a cycle.
   proof last_lead_is_zero(self)
   for step, is_hit in @cells {
     invariant leads.size == step and lead == @lead(step - 1)

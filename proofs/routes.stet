@@ -248,8 +248,9 @@ proof fn rival_stays_on_path(
     }
 
     prove not route.rank().beats(stage.rank_by(route.step, onward[at]), search.priority)
-    prove at <= route.next
 
+    // So the rival's next hit is no later than the path's, and it's never earlier.
+    prove at <= route.next
     prove rival[hit + 1] == tour[hit + 1]
     rival_stays_on_path(search, routes, path, tour, rival, hit + 1)
   }

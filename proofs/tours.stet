@@ -206,10 +206,7 @@ proof fn choice_holds_off(
   if hit == rival_hit and is_never_earlier(rival, best) {
     prove is_never_earlier(rival_tour, tour)
     if rival_tour == tour {
-      prove every at in 0..best.size { rival[at] == best[at] } by {
-        seen = source(at, best.size - hit, best.size)
-        prove rival_tour[seen] == tour[seen]
-      }
+      prove every at in 0..best.size { rival[at] == best[at] }
     }
   }
 }
@@ -258,7 +255,6 @@ proof fn smoothest_is_best(free: Pattern, search: Search, anchor: Int, tour: [In
   claim free.has_none_outranking(choice, anchor, drift, search.priority)
 
   tour_is_a_choice(free, search.lap, anchor, tour, drift)
-  none_is_below(free, choice, drift)
   hit = tour.size - hits_before(tour, steps - anchor)
   prove every rival: [Int] {
     every rival_hit in 0..rival.size {
